@@ -1,0 +1,1 @@
+// Inflects Ukrainian personal names by rules that a linguist supplies.
