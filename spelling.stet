@@ -1,0 +1,65 @@
+// How a name is written. Rules work on a name's key, which ignores capitals and the kind of
+// apostrophe, and their answer is then written the way that the name was.
+
+import unicode
+
+const alphabet = "абвгґдеєжзиіїйклмнопрстуфхцчшщьюя".char_list()
+const apostrophe: Char = '’'
+
+// Drops the spaces around a name, and joins a й or an ї that was typed as a letter and a mark.
+pub fn tidy(text: Str) -> List<Char> { unicode.nfc(unicode.trim(text)).char_list() }
+
+pub fn text_of(letters: [Char]) -> Text {
+  var text = ""
+  for letter in letters { text.push_char(letter) }
+  text
+}
+
+pub fn lower(letters: [Char]) -> List<Char> { letters.map(letter => unicode.lower_char(letter)) }
+
+pub fn key_of(letters: [Char]) -> List<Char> { letters.map(letter => fold(letter)) }
+
+// All three apostrophes are in everyday use.
+fn fold(letter: Char) -> Char {
+  if letter is '\'' | '\u{2bc}' { apostrophe } else { unicode.lower_char(letter) }
+}
+
+pub fn is_letter(character: Char) -> Bool { alphabet.has(fold(character)) }
+
+// Returns the first character that isn't a Ukrainian letter, an apostrophe or a hyphen. A Latin
+// "o" looks like a Cyrillic one, but would make a name miss its exception or its ending.
+pub fn stray_character(name: [Char]) -> Char? {
+  at = try name.find_where(each => not is_letter(each) and fold(each) != apostrophe and each != '-')
+  name[at]
+}
+
+// Shows a character along with its code, since it may be invisible or look like another.
+pub fn describe(character: Char) -> Text {
+  code = "U+{Int(character).hex(4).upper_ascii()}"
+  if unicode.is_printable(character) { "\"{character}\" ({code})" } else { code }
+}
+
+// Splits a name at its hyphens. An empty word is kept.
+pub fn words_of(name: [Char]) -> List<[Char]> { name.split_where(each => each == '-') }
+
+// Writes `form`, which is in lower case, with the capitals and apostrophes of `written`.
+pub fn respell(form: [Char], written: [Char]) -> Text {
+  forms = words_of(form)
+  words = words_of(written)
+  if forms.size != words.size { panic("a rule never adds or removes a hyphen") }
+  List.filled_by(forms.size, at => respell_word(forms[at], words[at])).join("-")
+}
+
+fn respell_word(form: [Char], written: [Char]) -> Text {
+  kept = key_of(form).common_prefix(key_of(written)).size
+  is_all_capitals = not written.any(letter => unicode.is_lower(letter))
+  starts_with_capital = written.first() is some(first) and unicode.is_upper(first)
+
+  var text = text_of(written[..kept])
+  for at in kept..form.size {
+    is_capital = is_all_capitals or (at == 0 and starts_with_capital)
+    text.push_char(if is_capital { unicode.upper_char(form[at]) } else { form[at] })
+  }
+
+  text
+}

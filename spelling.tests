@@ -1,0 +1,40 @@
+fn key(text: Str) -> Text { text_of(key_of(tidy(text))) }
+
+test key {
+  "ҐАЛАҐАН"       => "ґалаґан"
+  "\u{a0}Ганна\t" => "ганна"
+  "Андріи\u{306}" => "андрій"
+  "Лук'ян"        => "лук’ян"
+  "Лук\u{2bc}ян"  => "лук’ян"
+}
+
+fn stray(text: Str) -> Text? { stray_character(tidy(text)).map(found => describe(found)) }
+
+test stray {
+  "Квітка-Основ'яненко" => none
+  "ЄЇҐЩЬ"               => none
+  "Шевченк\u{6f}"       => "\"o\" (U+006F)"
+  "Рыбак"               => "\"ы\" (U+044B)"
+  "Ван Дейк"            => "\" \" (U+0020)"
+  "Ган\u{200b}на"       => "U+200B"
+}
+
+fn respelled(form: Str, written: Str) -> Text { respell(form.char_list(), written.char_list()) }
+
+test respelled {
+  "ользі", "Ольга"                      => "Ользі"
+  "ользі", "ОЛЬГА"                      => "ОЛЬЗІ"
+  "ользі", "ольга"                      => "ользі"
+  "макдональда", "МакДональд"           => "МакДональда"
+  "вівці", "Овець"                      => "Вівці"
+  "лук’яна", "Лук'ян"                   => "Лук'яна"
+  "лук’яна", "ЛУК\u{2bc}ЯН"             => "ЛУК\u{2bc}ЯНА"
+  "любов'ю", "Любов"                    => "Любов'ю"
+  "нечуя-левицького", "Нечуй-ЛЕВИЦЬКИЙ" => "Нечуя-ЛЕВИЦЬКОГО"
+}
+
+expect words_of("-а--".char_list()).map(word => text_of(word)) == ["", "а", "", ""]
+
+test "a name that doesn't change keeps its spelling" (written: List<Char>) {
+  expect respell(key_of(written), written) == text_of(written)
+}
