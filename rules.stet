@@ -1,0 +1,117 @@
+// Compiled rules, and which of them apply to a word. Words, patterns and what's removed from them
+// are all keys (spelling.stet).
+
+pub type Kind = exception | ending
+
+// Replaces the end of a stem, as к becomes ц in Сороці.
+pub data StemChange { name: Text, from: List<Char>, to: List<Char> }
+
+// How one line of the rule file makes one case. An exception's pattern is a whole name, and an
+// ending's is the end of a word.
+pub data Rule {
+  kind: Kind,
+  pattern: List<Char>,
+  line: Int,
+  // The class of endings, or none for an exception that spells out its forms.
+  class: Text?,
+  removed: List<Char>,
+  stem_changes: List<StemChange>,
+  added: List<Char>,
+}
+
+// Returns the longest stem change that fits `word`.
+pub fn Rule.stem_change(self, word: [Char]) -> read StemChange? {
+  stem = @stem_of(word)
+  at = try @stem_changes.find_max_by(change => (stem.ends_with(change.from), change.from.size))
+  if stem.ends_with(@stem_changes[at].from) { @stem_changes[at] } else { none }
+}
+
+pub fn Rule.apply(self, word: [Char]) -> List<Char> {
+  stem = @stem_of(word)
+  change = @stem_change(word) else return stem + @added
+  stem[..stem.size - change.from.size] + change.to + @added
+}
+
+fn Rule.stem_of(self, word: [Char]) -> [Char] {
+  from word
+
+  word.strip_suffix(@removed) else panic("a rule only removes the end of its own pattern")
+}
+
+// The rules for one case of one kind of name.
+pub type RuleSet {
+  exceptions: Map<List<Char>, List<Rule>> = Map(),
+  endings: Map<List<Char>, List<Rule>> = Map(),
+  // With this, a very long word costs no more lookups than a short one.
+  longest_ending: Size = 0,
+}
+  claim every pattern, rules in @exceptions { are_filed_under(rules, :exception, pattern) }
+  claim every pattern, rules in @endings {
+    are_filed_under(rules, :ending, pattern) and pattern.size <= @longest_ending
+  }
+
+spec fn are_filed_under(rules: [Rule], kind: Kind, pattern: [Char]) -> Bool {
+  rules.size > 0 and every rule in rules { rule.kind == kind and rule.pattern == pattern }
+}
+
+pub spec fn RuleSet.has(self, rule: Rule) -> Bool {
+  filed = if rule.kind == :exception {
+    @exceptions.get(rule.pattern)
+  } else {
+    @endings.get(rule.pattern)
+  }
+
+  filed is some(rules) and rules.has(rule)
+}
+
+pub spec fn matches(rule: Rule, word: [Char]) -> Bool {
+  if rule.kind == :exception { word == rule.pattern } else { word.ends_with(rule.pattern) }
+}
+
+pub spec fn beats(winner: Rule, loser: Rule) -> Bool {
+  loser.kind == :ending and (winner.kind == :exception or winner.pattern.size > loser.pattern.size)
+}
+
+pub fn RuleSet.new() -> RuleSet {
+  claim every rule: Rule { not result.has(rule) }
+
+  RuleSet {}
+}
+
+pub fn RuleSet.add(edit self, rule: Rule) {
+  // A rule never replaces another, even one with the same pattern.
+  claim every other: Rule { @has(other) == (other == rule or (old self).has(other)) }
+
+  match rule.kind {
+    :exception => @exceptions.get_or_insert(rule.pattern, []).push(rule)
+    :ending => {
+      @longest_ending = max(@longest_ending, rule.pattern.size)
+      @endings.get_or_insert(rule.pattern, []).push(rule)
+    }
+  }
+}
+
+pub fn RuleSet.has_exception(self, name: [Char]) -> Bool { @exceptions.has(name) }
+
+// Returns the rules that match `word` and that no other matching rule beats.
+pub fn RuleSet.best_for(self, word: [Char]) -> List<Rule> {
+  claim every rule in result { @has(rule) and matches(rule, word) }
+  claim every other: Rule {
+    if @has(other) and matches(other, word) {
+      result.size > 0 and every rule in result {
+        not beats(other, rule) and (beats(rule, other) or result.has(other))
+      }
+    }
+  }
+
+  if @exceptions.get(word) is some(rules) { return rules }
+  for start in max(word.size - @longest_ending, 0)..word.size + 1 {
+    invariant every pattern, _ in @endings {
+      if word.ends_with(pattern) { pattern.size <= word.size - start }
+    }
+
+    if @endings.get(word[start..]) is some(rules) { return rules }
+  }
+
+  []
+}
