@@ -1,0 +1,175 @@
+// Compiles a rule file, whose format is in README.md. It stops at the first mistake, since a rule
+// that was skipped would let a worse one settle names.
+
+import unicode
+import ./grammar { Case, Gender, Part, Role }
+import ./rulebook { Rulebook }
+import ./rules { Kind, Rule, StemChange }
+import ./spelling
+
+// A mistake in a rule file. Lines are counted from 1.
+pub data RuleError { line: Int, message: Text }
+
+// The cases in the order of a line's columns. The nominative is the name itself.
+const columns: List<Case> = [:genitive, :dative, :accusative, :instrumental, :locative, :vocative]
+
+type Class { name: Text, nominative: List<Char>, endings: List<ClassEnding> }
+type ClassEnding { case: Case, added: List<Char>, stem_changes: List<StemChange> }
+
+// Whose names a line is about.
+type Scope { parts: List<Part>, genders: List<Gender> }
+
+type Compiler {
+  line: Int = 0,
+  changes: Map<Text, List<StemChange>> = Map(),
+  classes: Map<Text, Class> = Map(),
+  book: Rulebook = Rulebook.new(),
+}
+
+// Compiles the contents of a rule file, which is in UTF-8.
+export fn compile(source: [u8]) -> Rulebook fails RuleError {
+  var compiler = Compiler {}
+  for line in (source.strip_prefix("\u{feff}") else source).split('\n') {
+    compiler.line += 1
+    text = line.utf8() else fail compiler.error("this line isn't valid UTF-8")
+    compiler.read_line(unicode.nfc(text))
+  }
+
+  take compiler.book
+}
+
+fn Compiler.error(self, message: Str) -> RuleError { RuleError { line: @line, message } }
+
+fn Compiler.read_line(edit self, text: Str) {
+  // Otherwise a comment would hide all that follows it, in a file whose lines end with CR alone.
+  if text.trim_end().has('\r') { fail @error("lines have to end with LF or CR LF") }
+
+  (statement, _) = text.cut('#')
+  if unicode.trim(statement).is_empty() { return }
+
+  (head, rest) = statement.cut(':')
+  body = unicode.words(rest else fail @error("this line needs a colon"))
+  words = unicode.words(head)
+  match words {
+    ["change", name] => @define_change(name, body)
+    ["class", name, nominative] => @define_class(name, nominative, body)
+    ["ending", parts, genders, _, ..] => @add_endings(@scope(parts, genders), words[3..], body)
+    ["change", ..] => fail @error("expected change NAME: FROM>TO ...")
+    ["class", ..] => fail @error("expected class NAME -NOMINATIVE: and six endings")
+    ["ending", ..] => fail @error("expected ending PARTS GENDERS -ENDING ...: CLASS")
+    else => fail @error("a line has to begin with change, class or ending")
+  }
+}
+
+fn Compiler.define_change(edit self, name: Str, pairs: [Str]) {
+  if @changes.has(name) { fail @error("the stem change {name} is already defined") }
+  if pairs.is_empty() { fail @error("a stem change needs at least one FROM>TO") }
+
+  var changes = List<StemChange>()
+  for pair in pairs {
+    (before, rest) = pair.cut('>')
+    after = rest else fail @error("expected FROM>TO, and found {pair}")
+    if before.is_empty() or after.is_empty() { fail @error("{pair} needs letters on both sides") }
+
+    from = spelling.key_of(@letters(before))
+    if changes.any(change => change.from == from) { fail @error("{before} is changed twice") }
+    changes.push(StemChange { name, from, to: @letters(after) })
+  }
+
+  @changes[name] = changes
+}
+
+fn Compiler.define_class(edit self, name: Str, nominative: Str, cells: [Str]) {
+  if @classes.has(name) { fail @error("the class {name} is already defined") }
+  if cells.size != columns.size {
+    fail @error("a class needs six endings, from genitive to vocative, and has {cells.size}")
+  }
+
+  @classes[name] = Class {
+    name,
+    nominative: spelling.key_of(@ending(nominative)),
+    endings: List.filled_by(columns.size, at => @class_ending(columns[at], cells[at])),
+  }
+}
+
+// Reads a cell such as "-у" or "-і+soften".
+fn Compiler.class_ending(self, case: Case, cell: Str) -> ClassEnding {
+  (ending, change) = cell.cut('+')
+  added = @ending(ending)
+  name = change else return ClassEnding { case, added, stem_changes: [] }
+  stem_changes = @changes.get(name) else fail @error("no stem change {name} is defined above")
+  ClassEnding { case, added, stem_changes }
+}
+
+fn Compiler.add_endings(edit self, scope: Scope, endings: [Str], body: [Str]) {
+  [name] = body else fail @error("expected one class after the colon")
+  class = @class(name)
+  for ending in endings {
+    @add_to_class(scope, :ending, spelling.key_of(@ending(ending)), class)
+  }
+}
+
+fn Compiler.add_to_class(edit self, scope: Scope, kind: Kind, pattern: [Char], class: Class) {
+  if not pattern.ends_with(class.nominative) {
+    nominative = spelling.text_of(class.nominative)
+    fail @error("{spelling.text_of(pattern)} doesn't end in -{nominative}, as {class.name} needs")
+  }
+
+  for ending in class.endings {
+    @add(scope, ending.case, Rule {
+      kind,
+      pattern: copy pattern,
+      line: @line,
+      class: class.name,
+      removed: copy class.nominative,
+      stem_changes: ending.stem_changes,
+      added: ending.added,
+    })
+  }
+}
+
+fn Compiler.add(edit self, scope: Scope, case: Case, rule: Rule) {
+  for part in scope.parts {
+    for gender in scope.genders { @book.add(Role { part, gender, case }, rule) }
+  }
+}
+
+fn Compiler.class(self, name: Str) -> Class {
+  @classes.get(name) else fail @error("no class {name} is defined above")
+}
+
+fn Compiler.scope(self, parts: Str, genders: Str) -> Scope {
+  var scope = Scope { parts: [], genders: [] }
+  for word in parts.split(',') {
+    part = Part.from_name(word) else fail @error("\"{word}\" isn't surname, given or patronymic")
+    scope.parts.push_unique(part)
+  }
+
+  for word in genders.split(',') {
+    gender = Gender.from_name(word) else fail @error("\"{word}\" isn't masculine or feminine")
+    scope.genders.push_unique(gender)
+  }
+
+  scope
+}
+
+// Reads an ending such as "-ою". A hyphen alone is the empty ending.
+fn Compiler.ending(self, text: Str) -> List<Char> {
+  @letters(text.strip_prefix("-") else fail @error("the ending {text} needs a hyphen before it"))
+}
+
+// Reads a piece of a single word, in lower case.
+fn Compiler.letters(self, text: Str) -> List<Char> {
+  if text.has('-') { fail @error("{text} can't have a hyphen in it") }
+  @name(text)
+}
+
+// Reads a name, in lower case.
+fn Compiler.name(self, text: Str) -> List<Char> {
+  letters = text.char_list()
+  if spelling.stray_character(letters) is some(stray) {
+    fail @error("{spelling.describe(stray)} in {text} isn't a Ukrainian letter")
+  }
+
+  spelling.lower(letters)
+}

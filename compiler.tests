@@ -1,0 +1,78 @@
+const definitions = """
+  # Each test adds its own lines, from line 4 on.
+  change soften: г>з к>ц х>с
+  class hard-a -а: -и -і+soften -у -ою -і+soften -о
+  """
+
+// What the best rules make of a woman's given name, in each of the six cases.
+fn forms(book: Rulebook, name: Str) -> Text {
+  key = name.char_list()
+  columns
+    .map(case => {
+      best = book.rules_for(Role { part: :given, gender: :feminine, case }).best_for(key)
+      best.map(rule => spelling.text_of(rule.apply(key))).join("/")
+    })
+    .join(" ")
+}
+
+fn compiled(lines: Str) -> Rulebook { compile("{definitions}\n{lines}") }
+
+test "an ending gets its class's forms and stem changes" {
+  book = compiled("ending given feminine -а: hard-a  # Ганна, Ольга")
+  expect forms(book, "ганна") == "ганни ганні ганну ганною ганні ганно"
+  expect forms(book, "ольга") == "ольги ользі ольгу ольгою ользі ольго"
+}
+
+test "a line applies only to the parts and genders that it names" {
+  book = compiled("ending surname,given,given feminine -а: hard-a")
+  role = Role { part: each(Part.all), gender: each(Gender.all), case: :dative }
+  is_named = role.part != :patronymic and role.gender == :feminine
+  expect book.rules_for(role).best_for("ганна".char_list()).size == if is_named { 1 } else { 0 }
+}
+
+test "a file from a word processor compiles" {
+  book = compile(
+    "\u{feff}class мʼяка -Я: -Ї -і\u{308} -ю\u{a0}-єю -ї -є\r\n\r\nending given feminine -ія: мʼяка\r\n"
+  )
+
+  expect forms(book, "марія") == "марії марії марію марією марії маріє"
+}
+
+test "a file in another encoding is refused" {
+  expect compile(concat(["\n", [0xe0, 0xe1]])) fails RuleError {
+    line: 2,
+    message: "this line isn't valid UTF-8",
+  }
+}
+
+fn mistake(line: Str) -> Text {
+  _ = compiled(line) catch e { return "{e.line}: {e.message}" }
+  "none"
+}
+
+test mistake {
+  ""                                         => "none"
+  "# note\rending given feminine -а: hard-a" => "4: lines have to end with LF or CR LF"
+  "ending given feminine -а hard-a"          => "4: this line needs a colon"
+  "rule given feminine -а: hard-a"           => "4: a line has to begin with change, class or ending"
+  "change: к>ч"                              => "4: expected change NAME: FROM>TO ..."
+  "change soften: к>ч"                       => "4: the stem change soften is already defined"
+  "change hush:"                             => "4: a stem change needs at least one FROM>TO"
+  "change hush: к ч"                         => "4: expected FROM>TO, and found к"
+  "change hush: >ч"                          => "4: >ч needs letters on both sides"
+  "change hush: к>"                          => "4: к> needs letters on both sides"
+  "change hush: к>ч К>ц"                     => "4: К is changed twice"
+  "change hush: к>ч-"                        => "4: ч- can't have a hyphen in it"
+  "class fixed: - - - - - -"                 => "4: expected class NAME -NOMINATIVE: and six endings"
+  "class hard-a -: - - - - - -"              => "4: the class hard-a is already defined"
+  "class fixed -: - - - - -"                 => "4: a class needs six endings, from genitive to vocative, and has 5"
+  "class fixed -: - - - - - о"               => "4: the ending о needs a hyphen before it"
+  "class fixed -: - - - - - -+hush"          => "4: no stem change hush is defined above"
+  "ending given feminine: hard-a"            => "4: expected ending PARTS GENDERS -ENDING ...: CLASS"
+  "ending first feminine -а: hard-a"         => "4: \"first\" isn't surname, given or patronymic"
+  "ending given feminine, -а: hard-a"        => "4: \"\" isn't masculine or feminine"
+  "ending given feminine -а:"                => "4: expected one class after the colon"
+  "\nending given feminine -а: soft"         => "5: no class soft is defined above"
+  "ending given feminine -а -ія: hard-a"     => "4: ія doesn't end in -а, as hard-a needs"
+  "ending given feminine -к\u{61}: hard-a"   => "4: \"a\" (U+0061) in к\u{61} isn't a Ukrainian letter"
+}

@@ -1,0 +1,8 @@
+// The grammatical terms that callers and rule files share.
+
+pub type Part = surname | given | patronymic
+pub type Gender = masculine | feminine
+pub type Case = nominative | genitive | dative | accusative | instrumental | locative | vocative
+
+// Everything besides the name itself that decides its form.
+pub data Role { part: Part, gender: Gender, case: Case }

@@ -1,0 +1,17 @@
+// A compiled rule file.
+
+import ./grammar { Role }
+import ./rules { Rule, RuleSet }
+
+const no_rules = RuleSet.new()
+
+// It never changes once it's compiled, so any number of threads may read it.
+pub type Rulebook { sets: Map<Role, RuleSet> }
+
+pub fn Rulebook.new() -> Rulebook { Rulebook { sets: Map() } }
+
+pub fn Rulebook.add(edit self, role: Role, rule: Rule) {
+  @sets.get_or_insert(role, RuleSet.new()).add(rule)
+}
+
+pub fn Rulebook.rules_for(self, role: Role) -> read RuleSet { @sets.get(role) else no_rules }
