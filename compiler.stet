@@ -54,10 +54,13 @@ fn Compiler.read_line(edit self, text: Str) {
     ["change", name] => @define_change(name, body)
     ["class", name, nominative] => @define_class(name, nominative, body)
     ["ending", parts, genders, _, ..] => @add_endings(@scope(parts, genders), words[3..], body)
+    ["exception", parts, genders, _, ..] =>
+      @add_exceptions(@scope(parts, genders), words[3..], body)
     ["change", ..] => fail @error("expected change NAME: FROM>TO ...")
     ["class", ..] => fail @error("expected class NAME -NOMINATIVE: and six endings")
     ["ending", ..] => fail @error("expected ending PARTS GENDERS -ENDING ...: CLASS")
-    else => fail @error("a line has to begin with change, class or ending")
+    ["exception", ..] => fail @error("expected exception PARTS GENDERS NAME: a class or six forms")
+    else => fail @error("a line has to begin with change, class, ending or exception")
   }
 }
 
@@ -106,6 +109,47 @@ fn Compiler.add_endings(edit self, scope: Scope, endings: [Str], body: [Str]) {
   class = @class(name)
   for ending in endings {
     @add_to_class(scope, :ending, spelling.key_of(@ending(ending)), class)
+  }
+}
+
+fn Compiler.add_exceptions(edit self, scope: Scope, names: [Str], body: [Str]) {
+  if body is [class_name] {
+    class = @class(class_name)
+    for name in names {
+      key = spelling.key_of(@whole_name(name))
+      if spelling.words_of(key).last() == class.nominative[..] {
+        fail @error("{class_name} would leave {name} with no stem")
+      }
+
+      @add_to_class(scope, :exception, key, class)
+    }
+  } else if names is [name] and body.size == columns.size {
+    @add_forms(scope, name, body)
+  } else {
+    fail @error("an exception needs either a class, or one name and its six forms")
+  }
+}
+
+// A form of "_" leaves that case to the other rules.
+fn Compiler.add_forms(edit self, scope: Scope, name: Str, forms: [Str]) {
+  if forms.all(form => form == "_") { fail @error("the exception for {name} gives no form") }
+
+  key = spelling.key_of(@whole_name(name))
+  for at, form in forms {
+    if form == "_" { continue }
+    if form.count("-") != name.count("-") {
+      fail @error("{form} needs as many hyphens as {name} has")
+    }
+
+    @add(scope, columns[at], Rule {
+      kind: :exception,
+      pattern: copy key,
+      line: @line,
+      class: none,
+      removed: copy key,
+      stem_changes: [],
+      added: @whole_name(form),
+    })
   }
 }
 
@@ -161,11 +205,20 @@ fn Compiler.ending(self, text: Str) -> List<Char> {
 // Reads a piece of a single word, in lower case.
 fn Compiler.letters(self, text: Str) -> List<Char> {
   if text.has('-') { fail @error("{text} can't have a hyphen in it") }
-  @name(text)
+  @ukrainian(text)
 }
 
-// Reads a name, in lower case.
-fn Compiler.name(self, text: Str) -> List<Char> {
+// Reads a name or one of its forms, in lower case.
+fn Compiler.whole_name(self, text: Str) -> List<Char> {
+  name = @ukrainian(text)
+  if spelling.words_of(name).any(word => not word.any(each => spelling.is_letter(each))) {
+    fail @error("each word of {text} needs a letter")
+  }
+
+  name
+}
+
+fn Compiler.ukrainian(self, text: Str) -> List<Char> {
   letters = text.char_list()
   if spelling.stray_character(letters) is some(stray) {
     fail @error("{spelling.describe(stray)} in {text} isn't a Ukrainian letter")

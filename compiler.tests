@@ -30,6 +30,18 @@ test "a line applies only to the parts and genders that it names" {
   expect book.rules_for(role).best_for("ганна".char_list()).size == if is_named { 1 } else { 0 }
 }
 
+test "an exception can put names in a class" {
+  book = compiled("exception given feminine Ольга Анна-Віка: hard-a")
+  expect forms(book, "ольга") == "ольги ользі ольгу ольгою ользі ольго"
+  expect forms(book, "анна-віка").starts_with("анна-віки анна-віці ")
+}
+
+test "an exception can spell out some forms, and leave the rest to the endings" {
+  book =
+    compiled("ending given feminine -а: hard-a\nexception given feminine Інга: _ Інгі _ _ Інгі _")
+  expect forms(book, "інга") == "інги інгі інгу інгою інгі інго"
+}
+
 test "a file from a word processor compiles" {
   book = compile(
     "\u{feff}class мʼяка -Я: -Ї -і\u{308} -ю\u{a0}-єю -ї -є\r\n\r\nending given feminine -ія: мʼяка\r\n"
@@ -54,7 +66,7 @@ test mistake {
   ""                                         => "none"
   "# note\rending given feminine -а: hard-a" => "4: lines have to end with LF or CR LF"
   "ending given feminine -а hard-a"          => "4: this line needs a colon"
-  "rule given feminine -а: hard-a"           => "4: a line has to begin with change, class or ending"
+  "rule given feminine -а: hard-a"           => "4: a line has to begin with change, class, ending or exception"
   "change: к>ч"                              => "4: expected change NAME: FROM>TO ..."
   "change soften: к>ч"                       => "4: the stem change soften is already defined"
   "change hush:"                             => "4: a stem change needs at least one FROM>TO"
@@ -75,4 +87,13 @@ test mistake {
   "\nending given feminine -а: soft"         => "5: no class soft is defined above"
   "ending given feminine -а -ія: hard-a"     => "4: ія doesn't end in -а, as hard-a needs"
   "ending given feminine -к\u{61}: hard-a"   => "4: \"a\" (U+0061) in к\u{61} isn't a Ukrainian letter"
+  "exception given feminine: hard-a"         => "4: expected exception PARTS GENDERS NAME: a class or six forms"
+  "exception given feminine Ія: Ії Ії"       => "4: an exception needs either a class, or one name and its six forms"
+  "exception given feminine Ія Лія: _ _ _ _ _ Іє" => "4: an exception needs either a class, or one name and its six forms"
+  "exception given feminine Ія: _ _ _ _ _ _" => "4: the exception for Ія gives no form"
+  "exception given feminine Ія: _ _ _ _ _ І-є" => "4: І-є needs as many hyphens as Ія has"
+  "exception given feminine Ія: _ _ _ _ _ '" => "4: each word of ' needs a letter"
+  "exception given feminine -ка: hard-a"     => "4: each word of -ка needs a letter"
+  "exception given feminine Ія: hard-a"      => "4: ія doesn't end in -а, as hard-a needs"
+  "exception given feminine Лі-А: hard-a"    => "4: hard-a would leave Лі-А with no stem"
 }
