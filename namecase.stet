@@ -1,1 +1,4 @@
 // Inflects Ukrainian personal names by rules that a linguist supplies.
+
+import ./compiler
+import ./inflection

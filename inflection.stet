@@ -1,0 +1,127 @@
+// Puts one part of a name into a case.
+
+import unicode
+import ./grammar { Case, Role }
+import ./rulebook { Rulebook }
+import ./rules { Rule, RuleSet }
+import ./spelling
+import ./verdicts { Inflection, Reason }
+
+// How a person has had their own name written in one case.
+pub data RecordedForm { case: Case, form: Text }
+
+// A surname, a given name or a patronymic. `text` is in the nominative.
+pub data Name { text: Text, recorded: List<RecordedForm> = [] }
+
+// Returns the form that `name` takes, or a request for review, with the reasoning for either.
+export fn inflect(book: Rulebook, name: Name, role: Role) -> Inflection {
+  // Nothing overrules a recorded form, whatever the name and the rules are.
+  claim every own in name.recorded {
+    if own.case == role.case and result.verdict is :settled(form) { form == own.form }
+  }
+
+  // And nothing holds one up, unless it's blank or another contradicts it.
+  claim every own in name.recorded {
+    if own.case == role.case and not is_blank(own.form) and is_undisputed(own, name.recorded) {
+      result.verdict == :settled(own.form)
+    }
+  }
+
+  recorded = name.recorded.filter(own => own.case == role.case)
+  if not recorded.is_empty() { return by_record(name.text, recorded) }
+  if is_blank(name.text) { return Inflection.in_doubt(:blank, "the name is blank") }
+
+  letters = spelling.tidy(name.text)
+  if role.case == :nominative { return unchanged(spelling.text_of(letters)) }
+  by_rules(book.rules_for(role), letters)
+}
+
+spec fn is_undisputed(own: RecordedForm, recorded: [RecordedForm]) -> Bool {
+  every other in recorded { other.case != own.case or other.form == own.form }
+}
+
+fn is_blank(text: Str) -> Bool { unicode.trim(text).is_empty() }
+
+fn by_record(name: Str, recorded: [RecordedForm]) -> Inflection {
+  if recorded.any(own => is_blank(own.form)) {
+    return Inflection.in_doubt(:blank, "the recorded form of {name} is blank")
+  }
+
+  explanation = "the person's own recorded form"
+  verdicts.agree(name, recorded.map(own => {
+    Reason { source: :recorded, word: name, form: own.form, line: none, explanation }
+  }))
+}
+
+fn unchanged(name: Str) -> Inflection {
+  explanation = "the nominative is the name itself"
+  reason = Reason { source: :nominative, word: name, form: name, line: none, explanation }
+  Inflection { verdict: :settled(name), reasons: [reason] }
+}
+
+fn by_rules(rules: RuleSet, name: [Char]) -> Inflection {
+  if spelling.stray_character(name) is some(stray) {
+    message = "{spelling.describe(stray)} in {spelling.text_of(name)} isn't a Ukrainian letter"
+    return Inflection.in_doubt(:stray_character, message)
+  }
+
+  // An exception for a whole hyphenated name comes before any rule for its words.
+  if rules.has_exception(spelling.key_of(name)) { return by_best_rules(rules, name) }
+
+  words = spelling.words_of(name).map(word => by_best_rules(rules, word))
+  Inflection { verdict: verdicts.join(words, "-"), reasons: words.flat_map(word => word.reasons) }
+}
+
+fn by_best_rules(rules: RuleSet, word: [Char]) -> Inflection {
+  text = spelling.text_of(word)
+  key = spelling.key_of(word)
+  best = rules.best_for(key)
+  if is_too_short(key, best) {
+    return Inflection.in_doubt(:too_short, "\"{text}\" is too short to inflect")
+  }
+
+  verdicts.agree(text, best.map(rule => Reason {
+    source: if rule.kind == :exception { :exception } else { :ending },
+    word: text,
+    form: form_by(rule, word),
+    line: rule.line,
+    explanation: explain(rule, key),
+  }))
+}
+
+// A lone letter is most likely an initial, and a word that's all ending has no stem to keep. Only
+// an exception can say what becomes of those.
+fn is_too_short(key: [Char], best: [Rule]) -> Bool {
+  if best.any(rule => rule.kind == :exception) { return false }
+  key.count(each => spelling.is_letter(each)) < 2 or best.any(rule => rule.removed == key)
+}
+
+fn form_by(rule: Rule, word: [Char]) -> Text {
+  spelling.respell(rule.apply(spelling.key_of(word)), word)
+}
+
+fn explain(rule: Rule, key: [Char]) -> Text {
+  class = rule.class else return "an exception gives this form"
+  var text = match rule.kind {
+    :exception => "an exception puts it in class {class}"
+    :ending => "its ending {show_ending(rule.pattern)} is in class {class}"
+  }
+
+  if rule.removed == rule.added {
+    text.add(", which keeps the ending")
+  } else {
+    text.add(", which turns {show_ending(rule.removed)} into {show_ending(rule.added)}")
+  }
+
+  if rule.stem_change(key) is some(change) {
+    from = spelling.text_of(change.from)
+    text.add(", and the stem change {change.name} turns {from} into {spelling.text_of(change.to)}")
+  }
+
+  text
+}
+
+// Grammars write the empty ending as -∅.
+fn show_ending(ending: [Char]) -> Text {
+  if ending.is_empty() { "-∅" } else { "-{spelling.text_of(ending)}" }
+}

@@ -1,0 +1,96 @@
+import ./compiler
+
+const source = """
+  change soften: г>з к>ц х>с
+  class hard-a -а: -и -і+soften -у -ою -і+soften -о
+  class hard -: -а -у -а -ом -ові -е
+  class soft -: -я -ю -я -ем -еві -е
+  class adjective -ий: -ого -ому -ого -им -ому -ий
+  class fixed -: - - - - - -
+  ending surname masculine -а: hard-a
+  ending surname masculine -р -н -т -ар: hard
+  ending surname masculine -ар: soft
+  ending surname masculine -ий: adjective
+  exception surname masculine Дюма О: fixed
+  exception surname masculine Кара-Мурза: hard-a
+  exception surname masculine Рот: Рота _ _ _ _ _
+  exception surname masculine Рот: Рту _ _ _ _ _
+  """
+
+fn inflected(name: Name, case: Case) -> Inflection {
+  book = compiler.compile(source) catch e { panic("{e.message}") }
+  inflect(book, name, Role { part: :surname, gender: :masculine, case })
+}
+
+fn outcome(name: Name, case: Case) -> Text {
+  match inflected(name, case).verdict {
+    :settled(form) => form
+    :review(review) => "{review.doubt}: {review.message}"
+  }
+}
+
+fn surname(text: Str, case: Case) -> Text { outcome(Name { text }, case) }
+
+test surname {
+  "Сорока", :dative         => "Сороці"
+  " СОРОКА\n", :dative      => "СОРОЦІ"
+  "Білии\u{306}", :genitive => "Білого"
+  "Дюма", :dative           => "Дюма"
+  "О", :dative              => "О"
+  "Сорока-Білий", :dative   => "Сороці-Білому"
+  "Дюма-Білий", :dative     => "Дюма-Білому"
+  "Кара-Мурза", :dative     => "Кара-Мурзі"
+  "Кобзар", :vocative       => "Кобзаре"
+  "Рот", :dative            => "Роту"
+  "Smith ", :nominative     => "Smith"
+}
+
+test surname {
+  "Кобзар", :genitive       => "disagreement: Кобзар could be Кобзара or Кобзаря"
+  "Рот", :genitive          => "disagreement: Рот could be Рота or Рту"
+  "Білий-Кобзар", :genitive => "disagreement: Кобзар could be Кобзара or Кобзаря"
+  "Гюго", :genitive         => "no_rule: no rule fits Гюго"
+  "Дюм\u{61}", :genitive    => "stray_character: \"a\" (U+0061) in Дюм\u{61} isn't a Ukrainian letter"
+  "Т", :genitive            => "too_short: \"Т\" is too short to inflect"
+  "Ий", :genitive           => "too_short: \"Ий\" is too short to inflect"
+  "Білий-", :genitive       => "too_short: \"\" is too short to inflect"
+  " ", :genitive            => "blank: the name is blank"
+  "", :nominative           => "blank: the name is blank"
+}
+
+fn with_datives(text: Str, forms: [Str], case: Case) -> Text {
+  outcome(Name { text, recorded: forms.map(form => RecordedForm { case: :dative, form }) }, case)
+}
+
+test with_datives {
+  "Сорока", ["Сорокі"], :dative           => "Сорокі"
+  "Сорока", ["Сорокі"], :locative         => "Сороці"
+  "Дюма", ["Дюмі", "Дюмі"], :dative       => "Дюмі"
+  "Кобзар", ["Кобзареві"], :dative        => "Кобзареві"
+  "van Dijk", [" van Dijku"], :dative     => " van Dijku"
+  "Сорока", ["Сороці", "Сорокі"], :dative => "disagreement: Сорока could be Сороці or Сорокі"
+  "Сорока", ["\u{a0}"], :dative           => "blank: the recorded form of Сорока is blank"
+}
+
+fn reasoning(text: Str, case: Case) -> List<Text> {
+  inflected(Name { text }, case).reasons.map(reason => {
+    "{reason.form}, {reason.source}, line {reason.line else 0}: {reason.explanation}"
+  })
+}
+
+test "each word and each rule that's equally good has a reason" {
+  expect reasoning("Сорока-Дюма", :dative) == [
+    "Сороці, ending, line 7: its ending -а is in class hard-a, which turns -а into -і, and the stem change soften turns к into ц",
+    "Дюма, exception, line 11: an exception puts it in class fixed, which keeps the ending",
+  ]
+
+  expect reasoning("Кобзар", :dative) == [
+    "Кобзару, ending, line 8: its ending -ар is in class hard, which turns -∅ into -у",
+    "Кобзарю, ending, line 9: its ending -ар is in class soft, which turns -∅ into -ю",
+  ]
+
+  expect reasoning("Рот", :genitive) == [
+    "Рота, exception, line 13: an exception gives this form",
+    "Рту, exception, line 14: an exception gives this form",
+  ]
+}
