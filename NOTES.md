@@ -11,6 +11,6 @@
 1. If I have had a form of my name recorded, that's the form I get, exactly as it was recorded.
 2. An exception for my name beats every ending, and a longer ending beats a shorter one.
 3. Nobody guesses at my name. If equally good rules disagree, or none fits, a person reviews it.
-4. My full name is never given out with a part that's missing or still in doubt.
+4. My full name is never given out with a part that was dropped or is still in doubt.
 5. Every base name that's suggested inflects back to exactly the form that was given.
 6. A rule file with a mistake in it is refused, with the line. No rule is silently dropped.

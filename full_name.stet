@@ -1,0 +1,62 @@
+// Puts a full name into a case, in the order that official documents use.
+
+import ./grammar { Case, Gender, Part, Role }
+import ./inflection { Name, inflect }
+import ./rulebook { Rulebook }
+import ./verdicts { Inflection, Review, Verdict }
+
+// A person may lack any of these, but not all three.
+pub data FullName { surname: Name? = none, given: Name? = none, patronymic: Name? = none }
+
+// A settled verdict has the surname, the given name and the patronymic, with spaces between them.
+pub data FullInflection {
+  verdict: Verdict,
+  surname: Inflection?,
+  given: Inflection?,
+  patronymic: Inflection?,
+}
+
+// Inflects each part of `name`. The whole is settled only if every part is.
+export fn inflect_full(
+  book: Rulebook,
+  name: FullName,
+  gender: Gender,
+  case: Case,
+) -> FullInflection {
+  // Each part gets the answer that it would get alone.
+  claim result.surname
+    == name.surname.map(it => inflect(book, it, Role { part: :surname, gender, case }))
+  claim result.given == name.given.map(it => inflect(book, it, Role { part: :given, gender, case }))
+  claim result.patronymic
+    == name.patronymic.map(it => inflect(book, it, Role { part: :patronymic, gender, case }))
+
+  spec parts = listed(result.surname) + listed(result.given) + listed(result.patronymic)
+  claim (result.verdict is :settled(_))
+    == (parts.size > 0 and every part in parts { part.verdict is :settled(_) })
+  claim if result.verdict is :settled(text) { text == verdicts.settled_forms(parts).join(" ") }
+
+  surname = inflect_part(book, name.surname, Role { part: :surname, gender, case })
+  given = inflect_part(book, name.given, Role { part: :given, gender, case })
+  patronymic = inflect_part(book, name.patronymic, Role { part: :patronymic, gender, case })
+
+  var present = List<Inflection>()
+  if surname is some(part) { present.push(part) }
+  if given is some(part) { present.push(part) }
+  if patronymic is some(part) { present.push(part) }
+
+  verdict: Verdict = if present.is_empty() {
+    :review(Review { doubt: :blank, message: "the name has no parts" })
+  } else {
+    verdicts.join(present, " ")
+  }
+
+  FullInflection { verdict, surname, given, patronymic }
+}
+
+fn inflect_part(book: Rulebook, name: Name?, role: Role) -> Inflection? {
+  inflect(book, try name, role)
+}
+
+spec fn listed(part: Inflection?) -> [Inflection] {
+  if part is some(it) { [it] } else { [] }
+}

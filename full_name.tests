@@ -1,0 +1,44 @@
+import ./compiler
+import ./inflection { RecordedForm }
+
+// Each part has another dative, so a part that got the wrong rules would show.
+const source = """
+  class in-u -: -а -у -а -ом -ові -е
+  class in-ovi -: -а -ові -а -ом -ові -е
+  class patronymic -ич: -ича -ичу -ича -ичем -ичу -ичу
+  ending surname masculine -н: in-u
+  ending given masculine -н: in-ovi
+  ending patronymic masculine -ич: patronymic
+  """
+
+const roman = Name { text: "Роман" }
+const ivanovych = Name { text: "Іванович" }
+
+fn dative(name: FullName, gender: Gender = :masculine) -> FullInflection {
+  book = compiler.compile(source) catch e { panic("{e.message}") }
+  inflect_full(book, name, gender, :dative)
+}
+
+expect dative(FullName { surname: roman, given: roman, patronymic: ivanovych }).verdict
+  == :settled("Роману Романові Івановичу")
+
+test "a part that a person doesn't have leaves no gap" {
+  expect dative(FullName { surname: roman, patronymic: ivanovych }).verdict
+    == :settled("Роману Івановичу")
+
+  expect dative(FullName { given: roman }).verdict == :settled("Романові")
+  expect dative(FullName {}).verdict is :review(Review { doubt: :blank, .. })
+}
+
+test "one part in doubt holds up the whole name, until its form is recorded" {
+  held = dative(FullName { surname: roman, given: Name { text: "Лука" } })
+  expect held.verdict == :review(Review { doubt: :no_rule, message: "no rule fits Лука" })
+  expect held.surname?.verdict == :settled("Роману")
+
+  given = Name { text: "Лука", recorded: [RecordedForm { case: :dative, form: "Луці" }] }
+  expect dative(FullName { surname: roman, given }).verdict == :settled("Роману Луці")
+}
+
+test "a man's rules aren't used for a woman" {
+  expect dative(FullName { surname: roman }, :feminine).verdict is :review(_)
+}
