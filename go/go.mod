@@ -1,0 +1,3 @@
+module namecase
+
+go 1.23

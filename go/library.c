@@ -1,0 +1,2 @@
+#include "lib/namecase_rt.c"
+#include "lib/namecase_try.c"

@@ -1,0 +1,156 @@
+package namecase
+
+import (
+	"errors"
+	"os"
+	"reflect"
+	"sync"
+	"testing"
+)
+
+func sample(t testing.TB) *Rules {
+	source, err := os.ReadFile("../rules/sample.rules")
+	if err != nil {
+		t.Fatal(err)
+	}
+	return compiled(t, string(source))
+}
+
+func compiled(t testing.TB, source string) *Rules {
+	rules, err := Compile([]byte(source))
+	if err != nil {
+		t.Fatal(err)
+	}
+	t.Cleanup(rules.Close)
+	return rules
+}
+
+func expect[T any](t *testing.T, got, want T) {
+	t.Helper()
+	if !reflect.DeepEqual(got, want) {
+		t.Errorf("got %+v, want %+v", got, want)
+	}
+}
+
+var petrenko = FullName{Name{Text: "Петренко"}, Name{Text: "Андрій"}, Name{Text: "Ілліч"}}
+
+func TestEveryCase(t *testing.T) {
+	rules := sample(t)
+	for inCase, want := range map[Case]string{
+		Nominative:   "Петренко Андрій Ілліч",
+		Genitive:     "Петренка Андрія Ілліча",
+		Dative:       "Петренку Андрієві Іллічу",
+		Accusative:   "Петренка Андрія Ілліча",
+		Instrumental: "Петренком Андрієм Іллічем",
+		Locative:     "Петренкові Андрієві Іллічу",
+		Vocative:     "Петренку Андрію Іллічу",
+	} {
+		got, err := rules.InflectFull(petrenko, Masculine, inCase)
+		expect(t, err, nil)
+		expect(t, got.Form, want)
+	}
+}
+
+func TestEverySource(t *testing.T) {
+	rules := compiled(t, "class a -а: -и -і -у -ою -і -о\nending given feminine -а: a\n"+
+		"exception given feminine Ія: Ії _ _ _ _ _")
+	for _, test := range []struct {
+		name   Name
+		inCase Case
+		want   Reason
+	}{
+		{Name{"Ія", []RecordedForm{{Dative, "Ії"}, {Genitive, "Ийї"}}}, Genitive,
+			Reason{FromRecord, "Ія", "Ийї", 0, "the person's own recorded form"}},
+		{Name{Text: "Ія"}, Nominative, Reason{FromNominative, "Ія", "Ія", 0, "the nominative is the name itself"}},
+		{Name{Text: "Ія"}, Genitive, Reason{FromException, "Ія", "Ії", 3, "an exception gives this form"}},
+		{Name{Text: "Яна"}, Accusative,
+			Reason{FromEnding, "Яна", "Яну", 2, "its ending -а is in class a, which turns -а into -у"}},
+	} {
+		got, err := rules.Inflect(test.name, Given, Feminine, test.inCase)
+		expect(t, err, nil)
+		expect(t, got, Inflection{Form: test.want.Form, Reasons: []Reason{test.want}})
+	}
+}
+
+func TestEveryDoubt(t *testing.T) {
+	rules := sample(t)
+	for text, want := range map[string]Doubt{
+		"Наталя": Disagreement, "Кармен": NoRule, "Ганн\x61": StrayCharacter, "Ган\x00на": StrayCharacter,
+		"О": TooShort, "": Blank,
+	} {
+		got, err := rules.Inflect(Name{Text: text}, Given, Feminine, Vocative)
+		var review *Review
+		if !errors.As(err, &review) {
+			t.Fatalf("%q gave %v", text, err)
+		}
+		expect(t, review.Doubt, want)
+		expect(t, got.Review, review)
+		expect(t, got.Form, "")
+	}
+}
+
+func TestFullNameInDoubtHasOnlyItsParts(t *testing.T) {
+	name := FullName{Surname: Name{Text: "Литвин"}, Given: Name{Text: "Ігор"}}
+	got, err := sample(t).InflectFull(name, Masculine, Instrumental)
+	expect[error](t, err, &Review{Disagreement, "Литвин could be Литвином or Литвиним"})
+	expect(t, got.Form, "")
+	expect(t, len(got.Surname.Reasons), 2)
+	expect(t, got.Given.Form, "Ігорем")
+	expect(t, got.Patronymic, nil)
+}
+
+func TestMistakeInRules(t *testing.T) {
+	_, err := Compile([]byte("\nending given feminine -а: a"))
+	expect[error](t, err, &RuleError{2, "no class a is defined above"})
+}
+
+func TestBadArgumentsLeaveTheRulesUsable(t *testing.T) {
+	rules := sample(t)
+	hanna := Name{Text: "Ганна"}
+	for _, test := range []struct {
+		name   Name
+		part   Part
+		gender Gender
+		inCase Case
+	}{
+		{Name{Text: "Ганна\xff"}, Given, Feminine, Dative},
+		{Name{"Ганна", []RecordedForm{{Form: "Ганні"}}}, Given, Feminine, Dative},
+		{hanna, 0, Feminine, Dative},
+		{hanna, Given, 0, Dative},
+		{hanna, Given, Feminine, Vocative + 1},
+	} {
+		_, err := rules.Inflect(test.name, test.part, test.gender, test.inCase)
+		if err == nil || errors.As(err, new(*Review)) {
+			t.Errorf("%v gave %v", test, err)
+		}
+	}
+	got, err := rules.Inflect(hanna, Given, Feminine, Dative)
+	expect(t, err, nil)
+	expect(t, got.Form, "Ганні")
+}
+
+func TestManyGoroutinesAndClose(t *testing.T) {
+	rules := sample(t)
+	var warm, done sync.WaitGroup
+	for range 8 {
+		warm.Add(1)
+		done.Add(1)
+		go func() {
+			defer done.Done()
+			for i := 0; ; i++ {
+				if i == 500 {
+					warm.Done()
+				}
+				got, err := rules.InflectFull(petrenko, Masculine, Dative)
+				if err == ErrClosed {
+					return
+				}
+				expect(t, err, nil)
+				expect(t, got.Form, "Петренку Андрієві Іллічу")
+			}
+		}()
+	}
+	warm.Wait()
+	rules.Close()
+	done.Wait()
+}

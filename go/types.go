@@ -1,0 +1,119 @@
+package namecase
+
+import "fmt"
+
+// A Part is one of the three parts of a full name.
+type Part uint8
+
+// A Gender is a grammatical gender.
+type Gender uint8
+
+// A Case is a grammatical case.
+type Case uint8
+
+// These start at 1, so that a field that was never set doesn't pass for masculine or nominative.
+// They're in the order of grammar.stet.
+const (
+	Surname Part = iota + 1
+	Given
+	Patronymic
+)
+
+const (
+	Masculine Gender = iota + 1
+	Feminine
+)
+
+const (
+	Nominative Case = iota + 1
+	Genitive
+	Dative
+	Accusative
+	Instrumental
+	Locative
+	Vocative
+)
+
+// A Name is a surname, a given name or a patronymic.
+type Name struct {
+	Text     string // In the nominative.
+	Recorded []RecordedForm
+}
+
+// A RecordedForm is how a person has had their own name written in one case. It always wins.
+type RecordedForm struct {
+	Case Case
+	Form string
+}
+
+// A FullName leaves the zero Name in a part that the person doesn't have.
+type FullName struct {
+	Surname, Given, Patronymic Name
+}
+
+// A Source is where a form came from.
+type Source string
+
+const (
+	FromRecord     Source = "recorded"
+	FromNominative Source = "nominative"
+	FromException  Source = "exception"
+	FromEnding     Source = "ending"
+)
+
+// A Reason is one opinion on how to write a word.
+type Reason struct {
+	Source      Source
+	Word, Form  string
+	Line        int // In the rule file, or 0 if no rule gave the form.
+	Explanation string
+}
+
+func (r Reason) String() string {
+	text := fmt.Sprintf("%s → %s: %s", r.Word, r.Form, r.Explanation)
+	if r.Line != 0 {
+		text += fmt.Sprintf(" (line %d)", r.Line)
+	}
+	return text
+}
+
+// An Inflection is the answer for one part of a name. It has either a Form or a Review. With a
+// Review, the Reasons are the opinions that a reviewer can choose from, if there are any.
+type Inflection struct {
+	Form    string
+	Review  *Review
+	Reasons []Reason
+}
+
+// A FullInflection has a Form only if every part is settled. A part that's missing is nil.
+type FullInflection struct {
+	Form                       string
+	Surname, Given, Patronymic *Inflection
+}
+
+// A Doubt is why a person has to look at a name.
+type Doubt string
+
+const (
+	Disagreement   Doubt = "disagreement"    // Equally good rules, or recorded forms, differ.
+	NoRule         Doubt = "no_rule"         // No exception or ending fits.
+	StrayCharacter Doubt = "stray_character" // Such as a Latin letter, a dot or a space.
+	TooShort       Doubt = "too_short"       // A word is one letter, or is all ending.
+	Blank          Doubt = "blank"           // The name or its recorded form is empty.
+)
+
+// A Review is the error for a name that the library can't settle.
+type Review struct {
+	Doubt   Doubt
+	Message string
+}
+
+func (r *Review) Error() string { return "needs review: " + r.Message }
+
+// A RuleError is a mistake in a rule file.
+type RuleError struct {
+	Line    int
+	Message string
+}
+
+func (e *RuleError) Error() string { return fmt.Sprintf("line %d: %s", e.Line, e.Message) }
