@@ -3,3 +3,4 @@
 import ./compiler
 import ./full_name
 import ./inflection
+import ./lookup

@@ -1,0 +1,128 @@
+// Finds the names that an inflected form can have come from. The rules are run backward to make
+// guesses, and a guess is only kept if inflecting it gives the form again.
+
+import ./grammar { Case, Gender, Part, Role }
+import ./inflection { Name, inflect }
+import ./rulebook { Rulebook }
+import ./spelling
+import ./verdicts { Reason }
+
+pub data Query {
+  form: Text,
+  part: Part,
+  // If the gender or the case is none, all are tried.
+  gender: Gender? = none,
+  case: Case? = none,
+  // Names that have recorded forms. Each is judged by those, in place of the same text without
+  // them.
+  on_file: List<Name> = [],
+  // The bases of a hyphenated form's words multiply, so a short form could have billions. This is
+  // the most that are tried for one gender and case.
+  max_combinations: Size,
+}
+
+pub data BaseName { name: Name, role: Role, reasons: List<Reason> }
+
+// The form's words have more combinations of bases than the query's `max_combinations`.
+pub data TooManyCombinations { limit: Int }
+
+// Lists the base names of a form, by gender, then case, then text.
+export fn base_names(book: Rulebook, query: Query) -> List<BaseName> fails TooManyCombinations {
+  claim if succeeds {
+    every base in result {
+      inflect(book, base.name, base.role).verdict == :settled(query.form)
+    }
+  }
+
+  claim if succeeds {
+    every base in result { is_asked_for(base.role, query) }
+  }
+
+  var found = List<BaseName>()
+  for role in roles(query) {
+    for name in candidates(book, query, role) {
+      back = inflect(book, name, role)
+      if back.verdict is :settled(form) and form == query.form {
+        found.push(BaseName { name, role, reasons: back.reasons })
+      }
+    }
+  }
+
+  found
+}
+
+spec fn is_asked_for(role: Role, query: Query) -> Bool {
+  role.part == query.part
+    and (query.gender is none or query.gender == role.gender)
+    and (query.case is none or query.case == role.case)
+}
+
+fn roles(query: Query) -> List<Role> {
+  claim every role in result { is_asked_for(role, query) }
+
+  var roles = List<Role>()
+  for gender in Gender.all {
+    for case in Case.all {
+      if (query.gender else gender) == gender and (query.case else case) == case {
+        roles.push(Role { part: query.part, gender, case })
+      }
+    }
+  }
+
+  roles
+}
+
+fn candidates(book: Rulebook, query: Query, role: Role) -> List<Name> {
+  var texts = Set<Text>()
+  if role.case == :nominative {
+    texts.add(query.form)
+  } else {
+    // A hyphenated form comes either from an exception for the whole name or from its words.
+    texts.extend(guesses(book, query.form, role))
+    if query.form.has('-') { texts.extend(word_combinations(book, query, role)) }
+  }
+
+  for name in query.on_file { texts.swap_remove(name.text) }
+  names = Set.of(query.on_file).keys() + texts.map(text => Name { text })
+  names.sorted_by(name => name.text[..])
+}
+
+fn guesses(book: Rulebook, form: Str, role: Role) -> List<Text> {
+  letters = form.char_list()
+  keys = book.reversals_for(role).guesses(spelling.key_of(letters))
+  keys.map(key => spelling.respell(key, letters))
+}
+
+// Returns each way to choose a base for every word of the form.
+fn word_combinations(book: Rulebook, query: Query, role: Role) -> List<Text> {
+  choices = query.form.split('-').map(word => word_bases(book, word, role))
+  if choices.any(bases => bases.is_empty()) { return [] }
+
+  var count = 1
+  for bases in choices {
+    if count > query.max_combinations / bases.size {
+      fail TooManyCombinations { limit: query.max_combinations }
+    }
+
+    count *= bases.size
+  }
+
+  List.filled_by(count, number => combination(choices, number))
+}
+
+fn word_bases(book: Rulebook, word: Str, role: Role) -> List<Text> {
+  guesses(book, word, role).filter(text => {
+    inflect(book, Name { text }, role).verdict is :settled(form) and form == word
+  })
+}
+
+// Reads `number` as one digit for each word, which picks that word's base.
+fn combination(choices: [List<Text>], number: Int) -> Text {
+  var words = List<Str>(), rest = number
+  for bases in choices {
+    words.push(bases[rest % bases.size])
+    rest /= bases.size
+  }
+
+  words.join("-")
+}

@@ -1,0 +1,72 @@
+import ./compiler
+import ./inflection { RecordedForm }
+
+const sample: [u8] = embed "rules/sample.rules"
+
+fn search(query: Query) -> List<BaseName> {
+  book = compiler.compile(sample) catch e { panic("{e.message}") }
+  base_names(book, query)
+}
+
+fn mans_surname(form: Str, case: Case) -> Query {
+  Query { form, part: :surname, gender: :masculine, case, max_combinations: 100 }
+}
+
+fn texts(query: Query) -> Text { search(query).map(base => base.name.text).join(" ") }
+
+fn surnames(form: Str, case: Case) -> Text { texts(mans_surname(form, case)) }
+
+// The rules are no dictionary, so a base needn't be a name that anyone has.
+test surnames {
+  "Петренка", :genitive         => "Петренк Петренко"
+  "ПЕТРЕНКА", :genitive         => "ПЕТРЕНК ПЕТРЕНКО"
+  "Шевця", :genitive            => "Швець Шевець Шевцй Шевць Шевцьо"
+  "Швця", :genitive             => "Швцй Швць Швцьо"
+  "Сороці", :dative             => "Сорока Сороца Сороця Сороці"
+  "Кара-Мурзою", :instrumental  => "Кара-Мурза"
+  "Петренка-Гнатюка", :genitive => "Петренк-Гнатюк Петренк-Гнатюко Петренко-Гнатюк Петренко-Гнатюко"
+  "Петренко", :nominative       => "Петренко"
+  "Петренко", :genitive         => ""
+  "Петренка ", :genitive        => ""
+  "Петренка-", :genitive        => ""
+  "", :genitive                 => ""
+  "", :nominative               => ""
+}
+
+// Кобзар itself goes to review, so it doesn't inflect back.
+expect surnames("Кобзара", :genitive) == "Кобзаро"
+
+test "with no gender or case, each base says which it needs" {
+  found = search(Query { form: "Іванівні", part: :patronymic, max_combinations: 100 })
+  expect found.map(base => "{base.name.text} {base.role.gender} {base.role.case}") == [
+    "Іванівні masculine nominative",
+    "Іванівні feminine nominative",
+    "Іванівна feminine dative",
+    "Іванівна feminine locative",
+  ]
+
+  expect found[2].reasons[0].source == :ending
+}
+
+test "a name on file is found by its recorded form, and not by the form that it overrules" {
+  name = Name { text: "Кравець", recorded: [RecordedForm { case: :genitive, form: "Кравеця" }] }
+  found = search(Query { ..mans_surname("Кравеця", :genitive), on_file: [name, name] })
+  expect found.map(base => base.name.text) == ["Кравеець", "Кравецй", "Кравець", "Кравецьо"]
+  expect found[2].name == name and found[2].reasons[0].source == :recorded
+
+  expect surnames("Кравця", :genitive) == "Кравець Кравцй Кравць Кравцьо"
+  expect texts(Query { ..mans_surname("Кравця", :genitive), on_file: [name] })
+    == "Кравцй Кравць Кравцьо"
+  expect texts(Query { ..mans_surname("Кравцю", :dative), on_file: [name] })
+    == "Кравець Кравцй Кравць Кравцьо Кравцю"
+}
+
+test "too many combinations are refused, and not cut short" {
+  query = mans_surname("Петренка-Гнатюка", :genitive)
+  expect search(Query { ..query, max_combinations: 4 }).size == 4
+  expect search(Query { ..query, max_combinations: 3 }) fails TooManyCombinations { limit: 3 }
+
+  long = "Петренка-".repeat(80)
+  expect search(Query { ..query, form: "{long}Гнатюка" }) fails TooManyCombinations { limit: 100 }
+  expect search(Query { ..query, form: "{long}Гнатюк" }).is_empty()
+}
