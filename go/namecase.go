@@ -1,12 +1,14 @@
 // Package namecase inflects Ukrainian personal names by rules that a linguist supplies.
 package namecase
 
+// #cgo CFLAGS: -I${SRCDIR}/lib
 // #cgo LDFLAGS: ${SRCDIR}/lib/libnamecase.a
 // #include <stdlib.h>
-// #include "lib/namecase.h"
+// #include <namecase.h>
 import "C"
 
 import (
+	"cmp"
 	_ "embed"
 	"errors"
 	"fmt"
@@ -95,6 +97,25 @@ func (r *Rules) InflectFull(name FullName, gender Gender, inCase Case) (FullInfl
 			Patronymic: goOptionalInflection(result.patronymic),
 		}
 		return asError(review)
+	})
+	return answer, err
+}
+
+// BaseNames lists the names that inflect to exactly the query's form, by gender, case and text.
+func (r *Rules) BaseNames(query Query) ([]BaseName, error) {
+	var answer []BaseName
+	var result C.namecase_BaseNameListOrTooManyCombinations
+	err := r.call(func(heap *C.namecase_Heap, pins *runtime.Pinner) C.namecase_TryStatus {
+		input := cQuery(query, pins)
+		return C.namecase_try_base_names(heap, &r.book, &input, &result)
+	}, func() error {
+		if result.kind == C.namecase_BaseNameListOrTooManyCombinations_failed {
+			failure := (*C.namecase_TooManyCombinations)(unsafe.Pointer(&result.anon0))
+			return &TooManyCombinations{Limit: int(failure.limit)}
+		}
+		list := (*C.namecase_BaseNameList)(unsafe.Pointer(&result.anon0))
+		answer = goList(list.data, list.size, goBaseName)
+		return nil
 	})
 	return answer, err
 }
@@ -210,6 +231,18 @@ func cOptionalName(name Name, pins *runtime.Pinner) C.namecase_NameOrNone {
 	return C.namecase_NameOrNone{is_some: C.bool(isPresent), value: cName(name, pins)}
 }
 
+func cQuery(query Query, pins *runtime.Pinner) C.namecase_Query {
+	result := C.namecase_Query{
+		form:             cText(query.Form, pins),
+		part:             cTag(query.Part),
+		gender:           C.namecase_GenderOrNone{is_some: query.Gender != 0, value: cTag(query.Gender)},
+		case_:            C.namecase_CaseOrNone{is_some: query.Case != 0, value: cTag(query.Case)},
+		max_combinations: C.int64_t(cmp.Or(query.MaxCombinations, DefaultMaxCombinations)),
+	}
+	result.on_file.data, result.on_file.size = cList(query.OnFile, pins, cName)
+	return result
+}
+
 func goString(text C.namecase_Text) string {
 	return strings.Clone(unsafe.String((*byte)(unsafe.Pointer(text.data)), text.size))
 }
@@ -255,4 +288,18 @@ func goOptionalInflection(inflection C.namecase_InflectionOrNone) *Inflection {
 	}
 	result := goInflection(inflection.value)
 	return &result
+}
+
+func goRecordedForm(own C.namecase_RecordedForm) RecordedForm {
+	return RecordedForm{Case: Case(own.case_ + 1), Form: goString(own.form)}
+}
+
+func goBaseName(base C.namecase_BaseName) BaseName {
+	recorded := goList(base.name.recorded.data, base.name.recorded.size, goRecordedForm)
+	return BaseName{
+		Name:    Name{Text: goString(base.name.text), Recorded: recorded},
+		Gender:  Gender(base.role.gender + 1),
+		Case:    Case(base.role.case_ + 1),
+		Reasons: goList(base.reasons.data, base.reasons.size, goReason),
+	}
 }

@@ -4,6 +4,7 @@ import (
 	"errors"
 	"os"
 	"reflect"
+	"strings"
 	"sync"
 	"testing"
 )
@@ -97,6 +98,48 @@ func TestFullNameInDoubtHasOnlyItsParts(t *testing.T) {
 	expect(t, len(got.Surname.Reasons), 2)
 	expect(t, got.Given.Form, "Ігорем")
 	expect(t, got.Patronymic, nil)
+}
+
+func TestBaseNames(t *testing.T) {
+	rules := sample(t)
+	own := Name{"Інга", []RecordedForm{{Dative, "Інгі"}}}
+	for _, test := range []struct {
+		query Query
+		want  []BaseName
+	}{
+		{Query{Form: "Іллічем", Part: Patronymic}, []BaseName{
+			{Name: Name{Text: "Іллічем"}, Gender: Masculine, Case: Nominative},
+			{Name: Name{Text: "Ілліч"}, Gender: Masculine, Case: Instrumental},
+			{Name: Name{Text: "Іллічем"}, Gender: Feminine, Case: Nominative},
+		}},
+		{Query{Form: "Інгі", Part: Given, Gender: Feminine, Case: Dative, OnFile: []Name{own}}, []BaseName{
+			{Name: own, Gender: Feminine, Case: Dative},
+			{Name: Name{Text: "Інгя"}, Gender: Feminine, Case: Dative},
+			{Name: Name{Text: "Інгі"}, Gender: Feminine, Case: Dative},
+		}},
+		{Query{Form: "Smith", Part: Surname, Case: Dative}, nil},
+	} {
+		got, err := rules.BaseNames(test.query)
+		expect(t, err, nil)
+		for i, base := range got {
+			back, _ := rules.Inflect(base.Name, test.query.Part, base.Gender, base.Case)
+			expect(t, back, Inflection{Form: test.query.Form, Reasons: base.Reasons})
+			got[i].Reasons = nil
+		}
+		expect(t, got, test.want)
+	}
+}
+
+func TestTooManyCombinations(t *testing.T) {
+	rules := sample(t)
+	query := Query{Form: strings.Repeat("Петренка-", 9) + "Гнатюка", Part: Surname, Gender: Masculine, Case: Genitive}
+	_, err := rules.BaseNames(query)
+	expect[error](t, err, &TooManyCombinations{DefaultMaxCombinations})
+
+	query.MaxCombinations = 1024
+	got, err := rules.BaseNames(query)
+	expect(t, err, nil)
+	expect(t, len(got), 1024)
 }
 
 func TestMistakeInRules(t *testing.T) {

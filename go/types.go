@@ -117,3 +117,38 @@ type RuleError struct {
 }
 
 func (e *RuleError) Error() string { return fmt.Sprintf("line %d: %s", e.Line, e.Message) }
+
+// DefaultMaxCombinations is used for a Query that sets no MaxCombinations.
+const DefaultMaxCombinations = 1000
+
+// A Query asks which names have an inflected form.
+type Query struct {
+	Form   string
+	Part   Part
+	Gender Gender // If it's zero, both are tried.
+	Case   Case   // If it's zero, all are tried.
+
+	// Names that have recorded forms. Each is judged by those, in place of the same text without them.
+	OnFile []Name
+
+	// The bases of a hyphenated form's words multiply, so a short form could have billions. This is
+	// the most that are tried for one gender and case.
+	MaxCombinations int
+}
+
+// A BaseName is a name that Inflect turns into exactly the query's form, for this gender and case.
+type BaseName struct {
+	Name    Name
+	Gender  Gender
+	Case    Case
+	Reasons []Reason
+}
+
+// TooManyCombinations is the error for a query that needs a higher MaxCombinations.
+type TooManyCombinations struct {
+	Limit int
+}
+
+func (e *TooManyCombinations) Error() string {
+	return fmt.Sprintf("the form's words have more than %d combinations of bases (MaxCombinations)", e.Limit)
+}
