@@ -34,6 +34,21 @@ const (
 	Vocative
 )
 
+func (p Part) String() string { return label(p, "surname", "given", "patronymic") }
+
+func (g Gender) String() string { return label(g, "masculine", "feminine") }
+
+func (c Case) String() string {
+	return label(c, "nominative", "genitive", "dative", "accusative", "instrumental", "locative", "vocative")
+}
+
+func label[T ~uint8](value T, labels ...string) string {
+	if value == 0 || int(value) > len(labels) {
+		return fmt.Sprintf("%T(%d)", value, uint8(value))
+	}
+	return labels[value-1]
+}
+
 // A Name is a surname, a given name or a patronymic.
 type Name struct {
 	Text     string // In the nominative.

@@ -1,0 +1,42 @@
+package main
+
+import (
+	"strings"
+	"testing"
+)
+
+func TestRun(t *testing.T) {
+	for _, test := range []struct {
+		args     string
+		code     int
+		out, log string
+	}{
+		{"inflect -recorded-surname Сорокі -gender feminine -case dative -surname Сорока -given Ольга", 0, `Сорокі Ользі
+  Сорока → Сорокі: the person's own recorded form
+  Ольга → Ользі: its ending -а is in class a, which turns -а into -і, and the stem change soften turns г into з (line 4)
+`, ""},
+		{"inflect -gender feminine -case genitive -surname Висока", 3, `  Висока → Високи: its ending -а is in class a, which turns -а into -и (line 4)
+  Висока → Високої: its ending -а is in class adjective, which turns -а into -ої (line 5)
+`, "needs review: Висока could be Високи or Високої\n"},
+		{"bases -part given -form Ольгою", 0, `Ольгою (masculine, nominative)
+  Ольгою → Ольгою: the nominative is the name itself
+Ольгою (feminine, nominative)
+  Ольгою → Ольгою: the nominative is the name itself
+Ольга (feminine, instrumental)
+  Ольга → Ольгою: its ending -а is in class a, which turns -а into -ою (line 4)
+`, ""},
+		{"bases -part given -case dative -form Ользі-Ользі -max-combinations 3", 1, "",
+			"the form's words have more than 3 combinations of bases (MaxCombinations)\n"},
+		{"inflect -gender f", 1, "",
+			"invalid value \"f\" for flag -gender: expected one of [masculine feminine]\n" + usage + "\n"},
+		{"inflect -case dative -given Ольга", 1, "", usage + "\n"},
+		{"inflect -gender feminine -case dative -given Ольга Іванівна", 1, "", usage + "\n"},
+		{"", 1, "", usage + "\n"},
+	} {
+		var out, log strings.Builder
+		code := run(strings.Fields("testdata/small.rules "+test.args), &out, &log)
+		if code != test.code || out.String() != test.out || log.String() != test.log {
+			t.Errorf("%s\nexited with %d, printed\n%sand logged\n%s", test.args, code, &out, &log)
+		}
+	}
+}

@@ -1,0 +1,5 @@
+change soften: г>з к>ц х>с
+class a -а: -и -і+soften -у -ою -і+soften -о
+class adjective -а: -ої -ій -у -ою -ій -а
+ending given,surname feminine -а: a
+ending surname feminine -а: adjective
