@@ -4,7 +4,7 @@ import ./rules { Rule }
 import ./spelling
 
 // For each way that an inflected word can end, the ways that its base might. All are keys.
-pub type Reversals { base_tails: Map<List<Char>, Set<List<Char>>> = Map(), longest_tail: Size = 0 }
+pub type Reversals { base_tails: Map<List<Char>, List<List<Char>>> = Map(), longest_tail: Size = 0 }
 
 pub fn Reversals.new() -> Reversals { Reversals {} }
 
@@ -17,7 +17,7 @@ pub fn Reversals.add(edit self, rule: Rule) {
 
 fn Reversals.add_tail(edit self, inflected: [Char], base: [Char]) {
   @longest_tail = max(@longest_tail, inflected.size)
-  @base_tails.get_or_insert(spelling.key_of(inflected), Set()).add(base)
+  @base_tails.get_or_insert(spelling.key_of(inflected), []).push_unique(base)
 }
 
 // Returns every word that some rule could turn into `form`, and others too: it doesn't ask whether

@@ -83,7 +83,12 @@ pub fn RuleSet.add(edit self, rule: Rule) {
   claim every other: Rule { @has(other) == (other == rule or (old self).has(other)) }
 
   match rule.kind {
-    :exception => @exceptions.get_or_insert(rule.pattern, []).push(rule)
+    // Most names have one exception, and a list that grew from empty would have room for several.
+    :exception => if edit @exceptions.get(rule.pattern) is some(rules) {
+      rules.push(rule)
+    } else {
+      @exceptions[rule.pattern] = [rule]
+    }
     :ending => {
       @longest_ending = max(@longest_ending, rule.pattern.size)
       @endings.get_or_insert(rule.pattern, []).push(rule)

@@ -1,0 +1,65 @@
+package namecase
+
+import (
+	"fmt"
+	"slices"
+	"strings"
+	"testing"
+)
+
+// madeUp returns another name for each number.
+func madeUp(number int) string {
+	syllables := strings.Fields("ба ве ги до жу зі ко ла му ні")
+	name := "Ш"
+	for _, digit := range fmt.Sprint(number) {
+		name += syllables[digit-'0']
+	}
+	return name + "н"
+}
+
+func TestAHundredThousandExceptions(t *testing.T) {
+	var source strings.Builder
+	for i := range 100_000 {
+		fmt.Fprintf(&source, "exception surname masculine %[1]s: %[1]sа %[1]sу %[1]sа %[1]sом %[1]sі %[1]sе\n", madeUp(i))
+	}
+	rules := compiled(t, source.String())
+	for i := range 100_000 {
+		name := madeUp(i)
+		found, err := rules.BaseNames(Query{Form: name + "ом", Part: Surname, Gender: Masculine, Case: Instrumental})
+		if err != nil || len(found) != 1 || found[0].Name.Text != name || found[0].Reasons[0].Line != i+1 {
+			t.Fatalf("%s gave %v, %v", name, found, err)
+		}
+	}
+}
+
+func TestVeryLongNames(t *testing.T) {
+	rules := sample(t)
+	for name, want := range map[string]string{
+		strings.Repeat("ла", 250_000) + "ка":     strings.Repeat("ла", 250_000) + "кою",
+		strings.Repeat("Яна-", 50_000) + "Ольга": strings.Repeat("Яною-", 50_000) + "Ольгою",
+	} {
+		got, err := rules.Inflect(Name{Text: name}, Given, Feminine, Instrumental)
+		expect(t, err, nil)
+		expect(t, got.Form == want, true)
+
+		found, err := rules.BaseNames(Query{Form: want, Part: Given, Gender: Feminine, Case: Instrumental})
+		expect(t, err, nil)
+		expect(t, slices.ContainsFunc(found, func(base BaseName) bool { return base.Name.Text == name }), true)
+	}
+}
+
+func BenchmarkInflectFull(b *testing.B) {
+	rules := sample(b)
+	b.ResetTimer()
+	for range b.N {
+		rules.InflectFull(petrenko, Masculine, Dative)
+	}
+}
+
+func BenchmarkBaseNames(b *testing.B) {
+	rules := sample(b)
+	b.ResetTimer()
+	for range b.N {
+		rules.BaseNames(Query{Form: "Петренка", Part: Surname})
+	}
+}
