@@ -27,6 +27,13 @@ export fn inflect(book: Rulebook, name: Name, role: Role) -> Inflection {
     }
   }
 
+  // With no recorded form, the rules for this part, gender and case decide.
+  claim if role.case != :nominative
+      and not is_blank(name.text)
+      and every own in name.recorded { own.case != role.case } {
+    result == by_rules(book.rules_for(role), spelling.tidy(name.text))
+  }
+
   recorded = name.recorded.filter(own => own.case == role.case)
   if not recorded.is_empty() { return by_record(name.text, recorded) }
   if is_blank(name.text) { return Inflection.in_doubt(:blank, "the name is blank") }
@@ -60,6 +67,14 @@ fn unchanged(name: Str) -> Inflection {
 }
 
 fn by_rules(rules: RuleSet, name: [Char]) -> Inflection {
+  claim if spelling.stray_character(name) is not none {
+    result.verdict is :review(_)
+  } else if rules.has_exception(spelling.key_of(name)) {
+    result == by_best_rules(rules, name)
+  } else {
+    result.verdict == verdicts.join(by_words(rules, name), "-")
+  }
+
   if spelling.stray_character(name) is some(stray) {
     message = "{spelling.describe(stray)} in {spelling.text_of(name)} isn't a Ukrainian letter"
     return Inflection.in_doubt(:stray_character, message)
@@ -68,11 +83,37 @@ fn by_rules(rules: RuleSet, name: [Char]) -> Inflection {
   // An exception for a whole hyphenated name comes before any rule for its words.
   if rules.has_exception(spelling.key_of(name)) { return by_best_rules(rules, name) }
 
-  words = spelling.words_of(name).map(word => by_best_rules(rules, word))
+  words = by_words(rules, name)
   Inflection { verdict: verdicts.join(words, "-"), reasons: words.flat_map(word => word.reasons) }
 }
 
+fn by_words(rules: RuleSet, name: [Char]) -> List<Inflection> {
+  claim result.size == spelling.words_of(name).size
+  claim every at, word in spelling.words_of(name) { result[at] == by_best_rules(rules, word) }
+
+  spelling.words_of(name).map(word => by_best_rules(rules, word))
+}
+
 fn by_best_rules(rules: RuleSet, word: [Char]) -> Inflection {
+  spec word_key = spelling.key_of(word)
+  spec best_rules = rules.best_for(word_key)
+
+  // No form is given out against one of the best rules, or without any.
+  claim if result.verdict is :settled(form) {
+    best_rules.size > 0 and every rule: Rule {
+      if rules.is_best(rule, word_key) { form_by(rule, word) == form }
+    }
+  }
+
+  // Rules that agree don't cause a review.
+  claim every form: Text {
+    if best_rules.size > 0
+        and not is_too_short(word_key, best_rules)
+        and every rule in best_rules { form_by(rule, word) == form } {
+      result.verdict == :settled(form)
+    }
+  }
+
   text = spelling.text_of(word)
   key = spelling.key_of(word)
   best = rules.best_for(key)

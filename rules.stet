@@ -72,6 +72,13 @@ pub spec fn beats(winner: Rule, loser: Rule) -> Bool {
   loser.kind == :ending and (winner.kind == :exception or winner.pattern.size > loser.pattern.size)
 }
 
+// A rule is among the best for a word if it matches, and no other rule that matches beats it.
+pub spec fn RuleSet.is_best(self, rule: Rule, word: [Char]) -> Bool {
+  @has(rule) and matches(rule, word) and every other: Rule {
+    not (@has(other) and matches(other, word) and beats(other, rule))
+  }
+}
+
 pub fn RuleSet.new() -> RuleSet {
   claim every rule: Rule { not result.has(rule) }
 
@@ -96,10 +103,17 @@ pub fn RuleSet.add(edit self, rule: Rule) {
   }
 }
 
-pub fn RuleSet.has_exception(self, name: [Char]) -> Bool { @exceptions.has(name) }
+pub fn RuleSet.has_exception(self, name: [Char]) -> Bool {
+  claim every rule: Rule {
+    if @has(rule) and rule.kind == :exception and rule.pattern == name { result }
+  }
+
+  @exceptions.has(name)
+}
 
 // Returns the rules that match `word` and that no other matching rule beats.
 pub fn RuleSet.best_for(self, word: [Char]) -> List<Rule> {
+  claim every rule: Rule { result.has(rule) == @is_best(rule, word) }
   claim every rule in result { @has(rule) and matches(rule, word) }
   claim every other: Rule {
     if @has(other) and matches(other, word) {
