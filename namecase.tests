@@ -10,7 +10,12 @@ fn declined(part: Part, gender: Gender, text: Str) -> Text {
   book = compiler.compile(sample) catch e { panic("line {e.line}: {e.message}") }
   forms = Case.all[1..].map(case => {
     verdict = inflection.inflect(book, Name { text }, Role { part, gender, case }).verdict
-    if verdict is :settled(form) { form } else { "?" }
+    :settled(form) = verdict else return "?"
+
+    // Each of these forms also leads back to its name.
+    query = lookup.Query { form, part, gender, case, max_combinations: 100 }
+    if not lookup.base_names(book, query).any(base => base.name.text == text) { return "lost" }
+    form
   })
 
   forms.join(" ")
