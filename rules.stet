@@ -27,6 +27,8 @@ pub fn Rule.stem_change(self, word: [Char]) -> read StemChange? {
 }
 
 pub fn Rule.apply(self, word: [Char]) -> List<Char> {
+  require word.ends_with(@removed)
+
   stem = @stem_of(word)
   change = @stem_change(word) else return stem + @added
   stem[..stem.size - change.from.size] + change.to + @added
@@ -35,7 +37,10 @@ pub fn Rule.apply(self, word: [Char]) -> List<Char> {
 fn Rule.stem_of(self, word: [Char]) -> [Char] {
   from word
 
-  word.strip_suffix(@removed) else panic("a rule only removes the end of its own pattern")
+  // The compiler refuses a rule whose pattern doesn't end with what it removes.
+  require word.ends_with(@removed)
+
+  word[..word.size - @removed.size]
 }
 
 // The rules for one case of one kind of name.

@@ -44,9 +44,11 @@ pub fn words_of(name: [Char]) -> List<[Char]> { name.split_where(each => each ==
 
 // Writes `form`, which is in lower case, with the capitals and apostrophes of `written`.
 pub fn respell(form: [Char], written: [Char]) -> Text {
+  // The compiler refuses a rule that adds or removes a hyphen.
+  require words_of(form).size == words_of(written).size
+
   forms = words_of(form)
   words = words_of(written)
-  if forms.size != words.size { panic("a rule never adds or removes a hyphen") }
   List.filled_by(forms.size, at => respell_word(forms[at], words[at])).join("-")
 }
 
