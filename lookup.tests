@@ -29,6 +29,7 @@ test surnames {
   "Петренко", :genitive         => ""
   "Петренка ", :genitive        => ""
   "Петренка-", :genitive        => ""
+  "а", :genitive                => ""
   "", :genitive                 => ""
   "", :nominative               => ""
 }
