@@ -109,9 +109,7 @@ pub fn RuleSet.add(edit self, rule: Rule) {
 }
 
 pub fn RuleSet.has_exception(self, name: [Char]) -> Bool {
-  claim every rule: Rule {
-    if @has(rule) and rule.kind == :exception and rule.pattern == name { result }
-  }
+  claim result == @best_for(name).any(rule => rule.kind == :exception)
 
   @exceptions.has(name)
 }
