@@ -6,6 +6,8 @@
   for the whole name, and is inflected wrongly until it has one.
 - **What if a person has two different recorded forms for one case?** Neither can win, so the name
   goes to review. So does a recorded form that's blank. The rules are never used in their place.
+- **How exact is "exactly the form given"?** Byte for byte. So the rules find no base for a form
+  with spaces around it, or for Любов'ю if the rule file writes Любов’ю.
 
 ## Rules that must always hold
 1. If I have had a form of my name recorded, that's the form I get, exactly as it was recorded.
@@ -14,3 +16,25 @@
 4. My full name is never given out with a part that was dropped or is still in doubt.
 5. Every base name that's suggested inflects back to exactly the form that was given.
 6. A rule file with a mistake in it is refused, with the line. No rule is silently dropped.
+
+## Other rules
+- The nominative is the name itself, in any script, unless a nominative has been recorded.
+- Spaces around a name are dropped, and it's put in Unicode's NFC. A recorded form is never tidied.
+- Rules ignore capitals, and treat ', ’ and ʼ as one. A form keeps the name's own capitals and
+  apostrophes. New letters are capitals if the word has no small letters, and a new apostrophe is
+  the one in the rule file.
+- A name goes to review if it has anything but Ukrainian letters, apostrophes and plain hyphens, such
+  as a Latin letter, a stress mark, a dot or a space inside it. A recorded form still settles it.
+- A word of fewer than two letters, or one whose rule would leave no stem, goes to review unless it
+  has an exception.
+- An exception for a whole hyphenated name beats the rules for its words. If it gives a class, only
+  the last word changes.
+- A full name is written as surname, given name, patronymic. In Go, a part with no text and no
+  recorded form is one that the person doesn't have. A part that's only spaces goes to review.
+- Compiling stops at the first mistake. Two rules that disagree aren't a mistake, but a class, a
+  stem change or one of its pairs that's defined twice is.
+- A name that would go to review is never suggested as a base.
+- A lookup judges a name on file by its recorded forms, and doesn't also suggest the same text
+  without them.
+- A lookup fails if a hyphenated form's words have more combinations of bases than the caller allows
+  (1,000 by default in Go). It never returns part of the list.
