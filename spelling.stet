@@ -29,8 +29,15 @@ pub fn is_letter(character: Char) -> Bool { alphabet.has(fold(character)) }
 // Returns the first character that isn't a Ukrainian letter, an apostrophe or a hyphen. A Latin
 // "o" looks like a Cyrillic one, but would make a name miss its exception or its ending.
 pub fn stray_character(name: [Char]) -> Char? {
+  claim (result is none) == every each in name { may_be_in_a_name(each) }
+  claim if result is some(stray) { name.has(stray) and not may_be_in_a_name(stray) }
+
   at = try name.find_where(each => not is_letter(each) and fold(each) != apostrophe and each != '-')
   name[at]
+}
+
+spec fn may_be_in_a_name(character: Char) -> Bool {
+  is_letter(character) or fold(character) == apostrophe or character == '-'
 }
 
 // Shows a character along with its code, since it may be invisible or look like another.
