@@ -33,6 +33,8 @@
   recorded form is one that the person doesn't have. A part that's only spaces goes to review.
 - Compiling stops at the first mistake. Two rules that disagree aren't a mistake, but a class, a
   stem change or one of its pairs that's defined twice is.
+- A rule file's lines end with LF or CR LF. Any other line break (CR, VT, FF, U+0085, U+2028 or
+  U+2029) is a mistake if there's more text after it, even in a comment.
 - A name that would go to review is never suggested as a base.
 - A lookup judges a name on file by its recorded forms, and doesn't also suggest the same text
   without them.

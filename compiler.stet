@@ -41,8 +41,10 @@ export fn compile(source: [u8]) -> Rulebook fails RuleError {
 fn Compiler.error(self, message: Str) -> RuleError { RuleError { line: @line, message } }
 
 fn Compiler.read_line(edit self, text: Str) {
-  // Otherwise a comment would hide all that follows it, in a file whose lines end with CR alone.
-  if text.trim_end().has('\r') { fail @error("lines have to end with LF or CR LF") }
+  // Otherwise a comment would hide what the linguist's editor shows as the next line.
+  if inner_break(text.char_list()) is some(found) {
+    fail @error("lines have to end with LF or CR LF, and not {spelling.describe(found)}")
+  }
 
   (statement, _) = text.cut('#')
   if unicode.trim(statement).is_empty() { return }
@@ -61,6 +63,24 @@ fn Compiler.read_line(edit self, text: Str) {
     ["ending", ..] => fail @error("expected ending PARTS GENDERS -ENDING ...: CLASS")
     ["exception", ..] => fail @error("expected exception PARTS GENDERS NAME: a class or six forms")
     else => fail @error("a line has to begin with change, class, ending or exception")
+  }
+}
+
+// Returns the first of Unicode's line breaks that has more than spaces after it.
+fn inner_break(line: [Char]) -> Char? {
+  claim (result is none) == is_one_line(line)
+
+  last = try line.find_last_where(each => not each.is_space())
+  at = try line[..last].find_where(each => each is '\n'..='\r' | '\u{85}' | '\u{2028}' | '\u{2029}')
+  line[at]
+}
+
+// No editor shows any of `line` on a second line.
+spec fn is_one_line(line: [Char]) -> Bool {
+  every later in 0..line.size {
+    line[later].is_space() or every at in 0..later {
+      line[at] is not '\n' | '\u{b}' | '\u{c}' | '\r' | '\u{85}' | '\u{2028}' | '\u{2029}'
+    }
   }
 }
 

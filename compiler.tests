@@ -57,6 +57,23 @@ test "a file in another encoding is refused" {
   }
 }
 
+// Unicode's line breaks, apart from LF.
+const breaks: List<Char> = ['\u{b}', '\u{c}', '\r', '\u{85}', '\u{2028}', '\u{2029}']
+
+test "no kind of line break lets a comment hide a rule" {
+  before = each("# note", "ending given feminine -ка: hard-a # note")
+  line_break = each(breaks)
+  expect mistake("{before}{line_break}exception given feminine Інга: _ Інгі _ _ _ _")
+    == "4: lines have to end with LF or CR LF, and not U+{Int(line_break).hex(4).upper_ascii()}"
+}
+
+test "a line break with nothing after it hides nothing" {
+  line_break = each(breaks)
+  book =
+    compiled("{line_break}\n# note{line_break} \r\nending given feminine -а: hard-a{line_break}")
+  expect forms(book, "ганна") == "ганни ганні ганну ганною ганні ганно"
+}
+
 fn mistake(line: Str) -> Text {
   _ = compiled(line) catch e { return "{e.line}: {e.message}" }
   "none"
@@ -64,7 +81,7 @@ fn mistake(line: Str) -> Text {
 
 test mistake {
   ""                                         => "none"
-  "# note\rending given feminine -а: hard-a" => "4: lines have to end with LF or CR LF"
+  "# note\rending given feminine -а: hard-a" => "4: lines have to end with LF or CR LF, and not U+000D"
   "ending given feminine -а hard-a"          => "4: this line needs a colon"
   "rule given feminine -а: hard-a"           => "4: a line has to begin with change, class, ending or exception"
   "change: к>ч"                              => "4: expected change NAME: FROM>TO ..."
