@@ -3,7 +3,10 @@
 
 import unicode
 import ./grammar { Case, Gender, Part, Role }
-import ./rulebook { Rulebook }
+import ./rule_format {
+  file_asks_for, gives_case, has_pattern, is_listed, is_one_line, line_asks_for,
+}
+import ./rulebook { Rulebook, RuleId }
 import ./rules { Kind, Rule, StemChange }
 import ./spelling
 
@@ -14,10 +17,16 @@ pub data RuleError { line: Int, message: Text }
 const columns: List<Case> = [:genitive, :dative, :accusative, :instrumental, :locative, :vocative]
 
 type Class { name: Text, nominative: List<Char>, endings: List<ClassEnding> }
+  claim @endings.size == 6 and every at, ending in @endings { Int(ending.case) == at + 1 }
+
 type ClassEnding { case: Case, added: List<Char>, stem_changes: List<StemChange> }
 
 // Whose names a line is about.
 type Scope { parts: List<Part>, genders: List<Gender> }
+
+spec fn Scope.covers(self, role: Role) -> Bool {
+  @parts.has(role.part) and @genders.has(role.gender)
+}
 
 type Compiler {
   line: Int = 0,
@@ -28,8 +37,31 @@ type Compiler {
 
 // Compiles the contents of a rule file, which is in UTF-8.
 export fn compile(source: [u8]) -> Rulebook fails RuleError {
+  spec lines = (source.strip_prefix("\u{feff}") else source).parts('\n')
+
+  // No rule is silently dropped, and none is made up. What a rule does to a name is only tested.
+  claim if succeeds {
+    every id: RuleId { result.has(id) == file_asks_for(lines, id) }
+  }
+
+  // Nor does a comment hide a line that an editor would show.
+  claim if succeeds {
+    every line in lines {
+      line.utf8() is some(text) and is_one_line(unicode.nfc(text).char_list())
+    }
+  }
+
   var compiler = Compiler {}
   for line in (source.strip_prefix("\u{feff}") else source).split('\n') {
+    invariant 0 <= compiler.line <= lines.size and _rest.remaining() == lines[compiler.line..]
+    invariant every id: RuleId {
+      compiler.book.has(id) == (id.line <= compiler.line and file_asks_for(lines, id))
+    }
+
+    invariant every done in lines[..compiler.line] {
+      done.utf8() is some(text) and is_one_line(unicode.nfc(text).char_list())
+    }
+
     compiler.line += 1
     text = line.utf8() else fail compiler.error("this line isn't valid UTF-8")
     compiler.read_line(unicode.nfc(text))
@@ -38,20 +70,30 @@ export fn compile(source: [u8]) -> Rulebook fails RuleError {
   take compiler.book
 }
 
+// Whether the rule `id` is from this line, and of this kind and scope.
+spec fn Compiler.is_in(self, id: RuleId, kind: Kind, scope: Scope) -> Bool {
+  id.line == @line and id.kind == kind and scope.covers(id.role)
+}
+
 fn Compiler.error(self, message: Str) -> RuleError { RuleError { line: @line, message } }
 
 fn Compiler.read_line(edit self, text: Str) {
+  claim if succeeds { is_one_line(text.char_list()) }
+  claim if succeeds {
+    @book.gained(old @book, id => id.line == @line and line_asks_for(text, id))
+  }
+
   // Otherwise a comment would hide what the linguist's editor shows as the next line.
   if inner_break(text.char_list()) is some(found) {
     fail @error("lines have to end with LF or CR LF, and not {spelling.describe(found)}")
   }
 
   (statement, _) = text.cut('#')
-  if unicode.trim(statement).is_empty() { return }
-
   (head, rest) = statement.cut(':')
-  body = unicode.words(rest else fail @error("this line needs a colon"))
   words = unicode.words(head)
+  if words.is_empty() and rest is none { return }
+
+  body = unicode.words(rest else fail @error("this line needs a colon"))
   match words {
     ["change", name] => @define_change(name, body)
     ["class", name, nominative] => @define_class(name, nominative, body)
@@ -73,15 +115,6 @@ fn inner_break(line: [Char]) -> Char? {
   last = try line.find_last_where(each => not each.is_space())
   at = try line[..last].find_where(each => each is '\n'..='\r' | '\u{85}' | '\u{2028}' | '\u{2029}')
   line[at]
-}
-
-// No editor shows any of `line` on a second line.
-spec fn is_one_line(line: [Char]) -> Bool {
-  every later in 0..line.size {
-    line[later].is_space() or every at in 0..later {
-      line[at] is not '\n' | '\u{b}' | '\u{c}' | '\r' | '\u{85}' | '\u{2028}' | '\u{2029}'
-    }
-  }
 }
 
 fn Compiler.define_change(edit self, name: Str, pairs: [Str]) {
@@ -125,6 +158,12 @@ fn Compiler.class_ending(self, case: Case, cell: Str) -> ClassEnding {
 }
 
 fn Compiler.add_endings(edit self, scope: Scope, endings: [Str], body: [Str]) {
+  claim if succeeds {
+    @book.gained(old @book, id => {
+      @is_in(id, :ending, scope) and is_listed(id, endings) and gives_case(body, id.role.case)
+    })
+  }
+
   [name] = body else fail @error("expected one class after the colon")
   class = @class(name)
   for ending in endings {
@@ -133,6 +172,12 @@ fn Compiler.add_endings(edit self, scope: Scope, endings: [Str], body: [Str]) {
 }
 
 fn Compiler.add_exceptions(edit self, scope: Scope, names: [Str], body: [Str]) {
+  claim if succeeds {
+    @book.gained(old @book, id => {
+      @is_in(id, :exception, scope) and is_listed(id, names) and gives_case(body, id.role.case)
+    })
+  }
+
   if body is [class_name] {
     class = @class(class_name)
     for name in names {
@@ -152,6 +197,14 @@ fn Compiler.add_exceptions(edit self, scope: Scope, names: [Str], body: [Str]) {
 
 // A form of "_" leaves that case to the other rules.
 fn Compiler.add_forms(edit self, scope: Scope, name: Str, forms: [Str]) {
+  require forms.size == columns.size
+
+  claim if succeeds {
+    @book.gained(old @book, id => {
+      @is_in(id, :exception, scope) and has_pattern(id, name) and gives_case(forms, id.role.case)
+    })
+  }
+
   if forms.all(form => form == "_") { fail @error("the exception for {name} gives no form") }
 
   key = spelling.key_of(@whole_name(name))
@@ -174,12 +227,22 @@ fn Compiler.add_forms(edit self, scope: Scope, name: Str, forms: [Str]) {
 }
 
 fn Compiler.add_to_class(edit self, scope: Scope, kind: Kind, pattern: [Char], class: Class) {
+  claim if succeeds {
+    @book.gained(old @book, id => {
+      @is_in(id, kind, scope) and id.pattern == pattern and id.role.case != :nominative
+    })
+  }
+
   if not pattern.ends_with(class.nominative) {
     nominative = spelling.text_of(class.nominative)
     fail @error("{spelling.text_of(pattern)} doesn't end in -{nominative}, as {class.name} needs")
   }
 
-  for ending in class.endings {
+  for at, ending in class.endings {
+    invariant @book.gained(old @book, id => {
+      @is_in(id, kind, scope) and id.pattern == pattern and 1 <= Int(id.role.case) <= at
+    })
+
     @add(scope, ending.case, Rule {
       kind,
       pattern: copy pattern,
@@ -193,6 +256,11 @@ fn Compiler.add_to_class(edit self, scope: Scope, kind: Kind, pattern: [Char], c
 }
 
 fn Compiler.add(edit self, scope: Scope, case: Case, rule: Rule) {
+  claim @book.gained(
+    old @book,
+    id => id.is_of(rule) and scope.covers(id.role) and id.role.case == case,
+  )
+
   for part in scope.parts {
     for gender in scope.genders { @book.add(Role { part, gender, case }, rule) }
   }
@@ -203,6 +271,16 @@ fn Compiler.class(self, name: Str) -> Class {
 }
 
 fn Compiler.scope(self, parts: Str, genders: Str) -> Scope {
+  claim if succeeds {
+    every part: Part { result.parts.has(part) == parts.parts(',').has(part.name) }
+  }
+
+  claim if succeeds {
+    every gender: Gender {
+      result.genders.has(gender) == genders.parts(',').has(gender.name)
+    }
+  }
+
   var scope = Scope { parts: [], genders: [] }
   for word in parts.split(',') {
     part = Part.from_name(word) else fail @error("\"{word}\" isn't surname, given or patronymic")

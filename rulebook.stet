@@ -2,7 +2,7 @@
 
 import ./grammar { Role }
 import ./reversals { Reversals }
-import ./rules { Rule, RuleSet }
+import ./rules { Kind, Rule, RuleSet }
 
 const no_rules = RuleSet.new()
 const no_reversals = Reversals.new()
@@ -10,7 +10,29 @@ const no_reversals = Reversals.new()
 // It never changes once it's compiled, so any number of threads may read it.
 pub type Rulebook { sets: Map<Role, RuleSet>, reversals: Map<Role, Reversals> }
 
-pub fn Rulebook.new() -> Rulebook { Rulebook { sets: Map(), reversals: Map() } }
+// Says which rule is meant: the one that a line gives for one role and one name or ending.
+pub data RuleId { line: Int, role: Role, kind: Kind, pattern: List<Char> }
+
+pub spec fn RuleId.is_of(self, rule: Rule) -> Bool {
+  rule.line == @line and rule.kind == @kind and rule.pattern == @pattern
+}
+
+pub spec fn Rulebook.has(self, id: RuleId) -> Bool {
+  opaque
+
+  any rule: Rule { @rules_for(id.role).has(rule) and id.is_of(rule) }
+}
+
+// It has the rules of `before`, those that `is_new` accepts, and no others.
+pub spec fn Rulebook.gained(self, before: Rulebook, is_new: fn(RuleId) -> Bool) -> Bool {
+  every id: RuleId { @has(id) == (before.has(id) or is_new(id)) }
+}
+
+pub fn Rulebook.new() -> Rulebook {
+  claim every id: RuleId { not result.has(id) }
+
+  Rulebook { sets: Map(), reversals: Map() }
+}
 
 pub fn Rulebook.add(edit self, role: Role, rule: Rule) {
   // The rule is added for that role alone, and no other rule is lost.
@@ -20,6 +42,8 @@ pub fn Rulebook.add(edit self, role: Role, rule: Rule) {
         == ((each_role == role and other == rule) or (old self).rules_for(each_role).has(other))
     }
   }
+
+  claim @gained(old self, id => id.role == role and id.is_of(rule))
 
   @sets.get_or_insert(role, RuleSet.new()).add(rule)
   @reversals.get_or_insert(role, Reversals.new()).add(rule)
