@@ -114,3 +114,46 @@ test mistake {
   "exception given feminine Ія: hard-a"      => "4: ія doesn't end in -а, as hard-a needs"
   "exception given feminine Лі-А: hard-a"    => "4: hard-a would leave Лі-А with no stem"
 }
+
+const sample: [u8] = embed "rules/sample.rules"
+
+test "a mistake is refused with its own line, wherever it is in a file" {
+  line_end = each("\n", "\r\n")
+  lines = sample.utf8_lossy().lines().map(line => "{line}")
+  for at in 0..=lines.size {
+    var spoiled = copy lines
+    spoiled.insert(at, "ending given feminine -а: missing")
+    expect compile(spoiled.join(line_end)) fails RuleError {
+      line: at + 1,
+      message: "no class missing is defined above",
+    }
+  }
+}
+
+// Otherwise the rule would never match, or would put that letter in a document.
+test "a Latin letter is refused in every place that has letters" {
+  line = each(
+    "change hush: \u{78}>ш",
+    "change hush: х>\u{78}",
+    "class other -\u{78}: - - - - - -",
+    "class other -: - - - - - -\u{78}",
+    "exception given feminine Ольга Во\u{78}а: hard-a",
+    "exception given feminine Во\u{78}а: Вохи _ _ _ _ _",
+    "exception given feminine Воха: _ _ _ _ _ Во\u{78}о",
+  )
+
+  expect mistake(line).starts_with("4: \"x\" (U+0078) in ")
+}
+
+test mistake {
+  ": hard-a"                                     => "4: a line has to begin with change, class, ending or exception"
+  "\u{feff}# A second file begins here."         => "4: this line needs a colon"
+  "ending given feminine -а: hard-a hard-a"      => "4: expected one class after the colon"
+  "class fixed -: - - - - - - -"                 => "4: a class needs six endings, from genitive to vocative, and has 7"
+  "change hush it: к>ч"                          => "4: expected change NAME: FROM>TO ..."
+  "class fixed - -а: - - - - - -"                => "4: expected class NAME -NOMINATIVE: and six endings"
+  "ending given feminine а: hard-a"              => "4: the ending а needs a hyphen before it"
+  "ending given feminine -а-ка: hard-a"          => "4: а-ка can't have a hyphen in it"
+  "exception given feminine Ія: _ _ _ _ _ Іє Іє" => "4: an exception needs either a class, or one name and its six forms"
+  "exception given feminine Ія-Ія: _ _ _ _ _ Іє" => "4: Іє needs as many hyphens as Ія-Ія has"
+}
