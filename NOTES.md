@@ -8,6 +8,9 @@
   goes to review. So does a recorded form that's blank. The rules are never used in their place.
 - **How exact is "exactly the form given"?** Byte for byte. So the rules find no base for a form
   with spaces around it, or for Любов'ю if the rule file writes Любов’ю.
+- **Does a name on file stand for the same name in other capitals, or with another apostrophe?** No,
+  since its recorded forms are exact too. With Кравець on file as Кравеця, a lookup of КРАВЦЯ still
+  suggests КРАВЕЦЬ, until that's on file as well.
 
 ## Rules that must always hold
 1. If I have had a form of my name recorded, that's the form I get, exactly as it was recorded.
@@ -37,6 +40,6 @@
   U+2029) is a mistake if there's more text after it, even in a comment.
 - A name that would go to review is never suggested as a base.
 - A lookup judges a name on file by its recorded forms, and doesn't also suggest the same text
-  without them.
+  without them. Texts are compared without the spaces around them, and in NFC.
 - A lookup fails if a hyphenated form's words have more combinations of bases than the caller allows
   (1,000 by default in Go). It never returns part of the list.

@@ -38,6 +38,11 @@ export fn base_names(book: Rulebook, query: Query) -> List<BaseName> fails TooMa
     every base in result { is_asked_for(base.role, query) }
   }
 
+  // A name on file is only suggested with its recorded forms, and no others are made up.
+  claim if succeeds {
+    every base in result { honors_records(base.name, query) }
+  }
+
   var found = List<BaseName>()
   for role in roles(query) {
     for name in candidates(book, query, role) {
@@ -57,6 +62,12 @@ spec fn is_asked_for(role: Role, query: Query) -> Bool {
     and (query.case is none or query.case == role.case)
 }
 
+spec fn honors_records(name: Name, query: Query) -> Bool {
+  query.on_file.has(name)
+    or (name.recorded.is_empty()
+      and every filed in query.on_file { spelling.tidy(filed.text) != spelling.tidy(name.text) })
+}
+
 fn roles(query: Query) -> List<Role> {
   claim every role in result { is_asked_for(role, query) }
 
@@ -73,6 +84,10 @@ fn roles(query: Query) -> List<Role> {
 }
 
 fn candidates(book: Rulebook, query: Query, role: Role) -> List<Name> {
+  claim if succeeds {
+    every name in result { honors_records(name, query) }
+  }
+
   var texts = Set<Text>()
   if role.case == :nominative {
     texts.add(query.form)
@@ -82,7 +97,12 @@ fn candidates(book: Rulebook, query: Query, role: Role) -> List<Name> {
     if query.form.has('-') { texts.extend(word_combinations(book, query, role)) }
   }
 
-  for name in query.on_file { texts.swap_remove(name.text) }
+  if not query.on_file.is_empty() {
+    // `inflect` tidies a name, so stray spaces in a record don't make it someone else's.
+    filed = Set.of(query.on_file.map(name => spelling.tidy(name.text)))
+    texts.retain(text => not filed.has(spelling.tidy(text)))
+  }
+
   names = Set.of(query.on_file).keys() + texts.map(text => Name { text })
   names.sorted_by(name => name.text[..])
 }

@@ -62,6 +62,36 @@ test "a name on file is found by its recorded form, and not by the form that it 
     == "Кравець Кравцй Кравць Кравцьо Кравцю"
 }
 
+fn on_file(text: Str, case: Case, form: Str) -> Name {
+  Name { text, recorded: [RecordedForm { case, form }] }
+}
+
+test "every name on file is set aside, and not just the first" {
+  names = ["Кравцй", "Кравець", "Кравцьо"].map(text => on_file(text, :genitive, "{text}а"))
+  expect texts(Query { ..mans_surname("Кравця", :genitive), on_file: names }) == "Кравць"
+}
+
+test "a recorded nominative overrules the name itself" {
+  name = on_file("Кравець", :nominative, "Кравец")
+  expect texts(Query { ..mans_surname("Кравець", :nominative), on_file: [name] }) == ""
+  expect search(Query { ..mans_surname("Кравец", :nominative), on_file: [name] })
+      .map(base => base.name)
+    == [Name { text: "Кравец" }, name]
+}
+
+test "a name on file is the same name with spaces around it, or with й as a letter and a mark" {
+  name = on_file(each("Гай", " Гай\u{a0}", "Гаи\u{306}"), :genitive, "Гайя")
+  expect surnames("Гая", :genitive) == "Гай Гаь Гаьо"
+  expect texts(Query { ..mans_surname("Гая", :genitive), on_file: [name] }) == "Гаь Гаьо"
+}
+
+test "two people with one name are each found by their own form" {
+  names = [on_file("Кравець", :genitive, "Кравеця"), on_file("Кравець", :dative, "Кравецю")]
+  at = each(0, 1)
+  query = Query { ..mans_surname(["Кравеця", "Кравця"][at], :genitive), on_file: names }
+  expect search(query).map(base => base.name).filter(name => name.text == "Кравець") == [names[at]]
+}
+
 test "too many combinations are refused, and not cut short" {
   query = mans_surname("Петренка-Гнатюка", :genitive)
   expect search(Query { ..query, max_combinations: 4 }).size == 4
