@@ -43,13 +43,67 @@ export fn base_names(book: Rulebook, query: Query) -> List<BaseName> fails TooMa
     every base in result { honors_records(base.name, query) }
   }
 
-  var found = List<BaseName>()
-  for role in roles(query) {
-    for name in candidates(book, query, role) {
-      back = inflect(book, name, role)
-      if back.verdict is :settled(form) and form == query.form {
-        found.push(BaseName { name, role, reasons: back.reasons })
+  // In every role that's asked for, a name on file is found by the form that it takes. So is the
+  // form itself, as a nominative.
+  claim if succeeds {
+    every role: Role {
+      every name: Name {
+        if is_asked_for(role, query)
+            and must_be_tried(name, role, query)
+            and inflect(book, name, role) returns back
+            and back.verdict == :settled(query.form) {
+          result.has(BaseName { name, role, reasons: back.reasons })
+        }
       }
+    }
+  }
+
+  claim if not query.form.has('-') { succeeds }
+
+  var found = List<BaseName>()
+  asked = roles(query)
+  for at, role in asked {
+    invariant every base in found {
+      is_asked_for(base.role, query)
+        and honors_records(base.name, query)
+        and inflect(book, base.name, base.role).verdict == :settled(query.form)
+    }
+
+    invariant every done in asked[..at] {
+      every name: Name {
+        if must_be_tried(name, done, query)
+            and inflect(book, name, done) returns back
+            and back.verdict == :settled(query.form) {
+          found.has(BaseName { name, role: done, reasons: back.reasons })
+        }
+      }
+    }
+
+    found.append(inflecting_back(book, candidates(book, query, role), role, query.form))
+  }
+
+  found
+}
+
+// Keeps the names that take exactly this form.
+fn inflecting_back(book: Rulebook, names: [Name], role: Role, form: Str) -> List<BaseName> {
+  claim every base in result {
+    base.role == role
+      and names.has(base.name)
+      and inflect(book, base.name, role).verdict == :settled(form)
+  }
+
+  claim every name in names {
+    if inflect(book, name, role) returns back and back.verdict == :settled(form) {
+      result.has(BaseName { name, role, reasons: back.reasons })
+    }
+  }
+
+  var found = List<BaseName>()
+  for name in names {
+    back = inflect(book, name, role)
+    if back.verdict is :settled(given) and given == form {
+      found.push(BaseName { name, role, reasons: back.reasons })
     }
   }
 
@@ -68,8 +122,15 @@ spec fn honors_records(name: Name, query: Query) -> Bool {
       and every filed in query.on_file { spelling.tidy(filed.text) != spelling.tidy(name.text) })
 }
 
+spec fn must_be_tried(name: Name, role: Role, query: Query) -> Bool {
+  opaque
+
+  query.on_file.has(name)
+    or (honors_records(name, query) and role.case == :nominative and name.text == query.form)
+}
+
 fn roles(query: Query) -> List<Role> {
-  claim every role in result { is_asked_for(role, query) }
+  claim every role: Role { result.has(role) == is_asked_for(role, query) }
 
   var roles = List<Role>()
   for gender in Gender.all {
@@ -88,6 +149,12 @@ fn candidates(book: Rulebook, query: Query, role: Role) -> List<Name> {
     every name in result { honors_records(name, query) }
   }
 
+  claim if succeeds {
+    every name: Name {
+      if must_be_tried(name, role, query) { result.has(name) }
+    }
+  }
+
   var texts = Set<Text>()
   if role.case == :nominative {
     texts.add(query.form)
@@ -103,7 +170,10 @@ fn candidates(book: Rulebook, query: Query, role: Role) -> List<Name> {
     texts.retain(text => not filed.has(spelling.tidy(text)))
   }
 
-  names = Set.of(query.on_file).keys() + texts.map(text => Name { text })
+  prove every text in texts { honors_records(Name { text }, query) }
+  unfiled = texts.map(text => Name { text })
+  prove every name in unfiled { honors_records(name, query) }
+  names = Set.of(query.on_file).keys() + unfiled
   names.sorted_by(name => name.text[..])
 }
 

@@ -49,6 +49,12 @@ test "with no gender or case, each base says which it needs" {
   expect found[2].reasons[0].source == :ending
 }
 
+test "with no gender or case, a name that never changes is listed in all fourteen roles, in order" {
+  found = search(Query { form: "Дюма", part: :surname, max_combinations: 1 })
+  expect found.filter(base => base.name.text == "Дюма").map(base => base.role)
+    == Gender.all.flat_map(gender => Case.all.map(case => Role { part: :surname, gender, case }))
+}
+
 test "a name on file is found by its recorded form, and not by the form that it overrules" {
   name = Name { text: "Кравець", recorded: [RecordedForm { case: :genitive, form: "Кравеця" }] }
   found = search(Query { ..mans_surname("Кравеця", :genitive), on_file: [name, name] })
