@@ -3,7 +3,9 @@
 
 import ./grammar { Case, Gender, Part, Role }
 import ./inflection { Name, inflect }
+import ./reversals { turns_into }
 import ./rulebook { Rulebook }
+import ./rules { Rule }
 import ./spelling
 import ./verdicts { Reason }
 
@@ -43,13 +45,13 @@ export fn base_names(book: Rulebook, query: Query) -> List<BaseName> fails TooMa
     every base in result { honors_records(base.name, query) }
   }
 
-  // In every role that's asked for, a name on file is found by the form that it takes. So is the
-  // form itself, as a nominative.
+  // In every role that's asked for, these are listed if they take the form: each name on file, the
+  // form itself as a nominative, and each word that a rule leads back to.
   claim if succeeds {
     every role: Role {
       every name: Name {
         if is_asked_for(role, query)
-            and must_be_tried(name, role, query)
+            and must_be_tried(book, name, role, query)
             and inflect(book, name, role) returns back
             and back.verdict == :settled(query.form) {
           result.has(BaseName { name, role, reasons: back.reasons })
@@ -71,7 +73,7 @@ export fn base_names(book: Rulebook, query: Query) -> List<BaseName> fails TooMa
 
     invariant every done in asked[..at] {
       every name: Name {
-        if must_be_tried(name, done, query)
+        if must_be_tried(book, name, done, query)
             and inflect(book, name, done) returns back
             and back.verdict == :settled(query.form) {
           found.has(BaseName { name, role: done, reasons: back.reasons })
@@ -117,16 +119,24 @@ spec fn is_asked_for(role: Role, query: Query) -> Bool {
 }
 
 spec fn honors_records(name: Name, query: Query) -> Bool {
-  query.on_file.has(name)
-    or (name.recorded.is_empty()
-      and every filed in query.on_file { spelling.tidy(filed.text) != spelling.tidy(name.text) })
+  query.on_file.has(name) or is_unfiled(name, query)
 }
 
-spec fn must_be_tried(name: Name, role: Role, query: Query) -> Bool {
+spec fn is_unfiled(name: Name, query: Query) -> Bool {
   opaque
 
-  query.on_file.has(name)
-    or (honors_records(name, query) and role.case == :nominative and name.text == query.form)
+  name.recorded.is_empty()
+    and every filed in query.on_file { spelling.tidy(filed.text) != spelling.tidy(name.text) }
+}
+
+// This leaves out the combinations of a hyphenated form's words, which are only tested.
+spec fn must_be_tried(book: Rulebook, name: Name, role: Role, query: Query) -> Bool {
+  opaque
+
+  if query.on_file.has(name) { return true }
+  if not is_unfiled(name, query) { return false }
+  if role.case == :nominative { return name.text == query.form }
+  guesses(book, query.form, role).has(name.text)
 }
 
 fn roles(query: Query) -> List<Role> {
@@ -151,7 +161,7 @@ fn candidates(book: Rulebook, query: Query, role: Role) -> List<Name> {
 
   claim if succeeds {
     every name: Name {
-      if must_be_tried(name, role, query) { result.has(name) }
+      if must_be_tried(book, name, role, query) { result.has(name) }
     }
   }
 
@@ -164,20 +174,33 @@ fn candidates(book: Rulebook, query: Query, role: Role) -> List<Name> {
     if query.form.has('-') { texts.extend(word_combinations(book, query, role)) }
   }
 
-  if not query.on_file.is_empty() {
-    // `inflect` tidies a name, so stray spaces in a record don't make it someone else's.
-    filed = Set.of(query.on_file.map(name => spelling.tidy(name.text)))
-    texts.retain(text => not filed.has(spelling.tidy(text)))
-  }
-
-  prove every text in texts { honors_records(Name { text }, query) }
-  unfiled = texts.map(text => Name { text })
-  prove every name in unfiled { honors_records(name, query) }
-  names = Set.of(query.on_file).keys() + unfiled
+  names = Set.of(query.on_file).keys() + not_on_file(texts.keys(), query)
   names.sorted_by(name => name.text[..])
 }
 
+// `inflect` tidies a name, so stray spaces in a record don't make it someone else's.
+fn not_on_file(texts: [Text], query: Query) -> List<Name> {
+  claim every name: Name {
+    result.has(name) == (texts.has(name.text) and is_unfiled(name, query))
+  }
+
+  filed = Set.of(query.on_file.map(name => spelling.tidy(name.text)))
+  texts
+    .filter(text => filed.is_empty() or not filed.has(spelling.tidy(text)))
+    .map(text => Name { text })
+}
+
 fn guesses(book: Rulebook, form: Str, role: Role) -> List<Text> {
+  // Every word that one of the role's rules turns into the form is there, written as the form is.
+  claim every rule: Rule {
+    every key: List<Char> {
+      if book.rules_for(role).has(rule)
+          and turns_into(rule, key, spelling.folded(form.char_list())) {
+        result.has(spelling.respell(key, form.char_list()))
+      }
+    }
+  }
+
   letters = form.char_list()
   keys = book.reversals_for(role).guesses(spelling.key_of(letters))
   keys.map(key => spelling.respell(key, letters))

@@ -1,21 +1,51 @@
 // Runs rules backward, from an inflected word to the words that it might have come from.
 
-import ./rules { Rule }
+import ./rules { Rule, replaces_tail }
 import ./spelling
 
 // For each way that an inflected word can end, the ways that its base might. All are keys.
 pub type Reversals { base_tails: Map<List<Char>, List<List<Char>>> = Map(), longest_tail: Size = 0 }
+  claim every tail, _ in @base_tails { tail.size <= @longest_tail }
+
+spec fn Reversals.has(self, inflected: [Char], base: [Char]) -> Bool {
+  @base_tails.get(inflected) is some(tails) and tails.has(base)
+}
+
+// It can undo `rule`, with any of its stem changes or with none.
+pub spec fn Reversals.undoes(self, rule: Rule) -> Bool {
+  @has(spelling.folded(rule.added), rule.removed) and every change in rule.stem_changes {
+    @has(spelling.folded(change.to + rule.added), change.from + rule.removed)
+  }
+}
+
+spec fn Reversals.keeps(self, before: Reversals) -> Bool {
+  every tail, bases in before.base_tails {
+    every base in bases { @has(tail, base) }
+  }
+}
 
 pub fn Reversals.new() -> Reversals { Reversals {} }
 
 pub fn Reversals.add(edit self, rule: Rule) {
+  claim @undoes(rule)
+  claim every other: Rule {
+    if (old self).undoes(other) { @undoes(other) }
+  }
+
   @add_tail(rule.added, rule.removed)
-  for change in rule.stem_changes {
+  for at, change in rule.stem_changes {
+    invariant @keeps(old self) and @has(spelling.folded(rule.added), rule.removed)
+    invariant every done in rule.stem_changes[..at] {
+      @has(spelling.folded(done.to + rule.added), done.from + rule.removed)
+    }
+
     @add_tail(change.to + copy rule.added, change.from + copy rule.removed)
   }
 }
 
 fn Reversals.add_tail(edit self, inflected: [Char], base: [Char]) {
+  claim @has(spelling.folded(inflected), base) and @keeps(old self)
+
   @longest_tail = max(@longest_tail, inflected.size)
   @base_tails.get_or_insert(spelling.key_of(inflected), []).push_unique(base)
 }
@@ -23,11 +53,73 @@ fn Reversals.add_tail(edit self, inflected: [Char], base: [Char]) {
 // Returns every word that some rule could turn into `form`, and others too: it doesn't ask whether
 // the rule's pattern matches, or whether a better rule does.
 pub fn Reversals.guesses(self, form: [Char]) -> List<List<Char>> {
+  claim every rule: Rule {
+    every word: List<Char> {
+      if @undoes(rule) and turns_into(rule, word, form) { result.has(word) }
+    }
+  }
+
   var guesses = Set<List<Char>>()
   for start in max(form.size - @longest_tail, 0)..form.size + 1 {
+    invariant every done in 0..start {
+      if @base_tails.get(form[done..]) is some(tails) {
+        every tail in tails { guesses.has(form[..done] + tail) }
+      }
+    }
+
     tails = @base_tails.get(form[start..]) else continue
-    for tail in tails { guesses.add(form[..start] + tail) }
+    spec before = guesses
+    for at, tail in tails {
+      invariant every guess in before { guesses.has(guess) }
+      invariant every done in tails[..at] { guesses.has(form[..start] + done) }
+
+      guesses.add(form[..start] + tail)
+    }
+  }
+
+  prove every rule: Rule {
+    every word: List<Char> {
+      if @undoes(rule) and turns_into(rule, word, form) { guesses.has(word) }
+    }
+  } by {
+    has_tails(self, rule, word, form)
   }
 
   guesses.keys()
+}
+
+// Applying `rule` to the key `word` gives something whose key is `form`.
+pub spec fn turns_into(rule: Rule, word: [Char], form: [Char]) -> Bool {
+  opaque
+
+  spelling.folded(word) == word
+    and word.ends_with(rule.removed)
+    and rule.apply(word) returns _
+    and spelling.folded(rule.apply(word)) == form
+}
+
+// A word and its form differ only in tails that the index has.
+proof fn has_tails(index: Reversals, rule: Rule, word: [Char], form: [Char]) {
+  require index.undoes(rule) and turns_into(rule, word, form)
+
+  claim any start in 0..=form.size {
+    start <= word.size
+      and word == form[..start] + word[start..]
+      and index.has(form[start..], word[start..])
+  }
+
+  if rule.stem_change(word) is some(change) {
+    same_stem(word, rule.apply(word), change.from + rule.removed, change.to + rule.added)
+  } else {
+    same_stem(word, rule.apply(word), rule.removed, rule.added)
+  }
+}
+
+proof fn same_stem(word: [Char], made: [Char], from: [Char], to: [Char]) {
+  require spelling.folded(word) == word and replaces_tail(word, made, from, to)
+
+  spec start = word.size - from.size
+  spec form = spelling.folded(made)
+  claim start <= form.size and form[start..] == spelling.folded(to)
+  claim word[start..] == from and word == form[..start] + word[start..]
 }

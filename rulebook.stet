@@ -9,6 +9,12 @@ const no_reversals = Reversals.new()
 
 // It never changes once it's compiled, so any number of threads may read it.
 pub type Rulebook { sets: Map<Role, RuleSet>, reversals: Map<Role, Reversals> }
+  // The index for lookups is never behind the rules.
+  claim every role, set in @sets {
+    every rule: Rule {
+      if set.has(rule) { @reversals.get(role) is some(index) and index.undoes(rule) }
+    }
+  }
 
 // Says which rule is meant: the one that a line gives for one role and one name or ending.
 pub data RuleId { line: Int, role: Role, kind: Kind, pattern: List<Char> }
@@ -52,5 +58,9 @@ pub fn Rulebook.add(edit self, role: Role, rule: Rule) {
 pub fn Rulebook.rules_for(self, role: Role) -> read RuleSet { @sets.get(role) else no_rules }
 
 pub fn Rulebook.reversals_for(self, role: Role) -> read Reversals {
+  claim every rule: Rule {
+    if @rules_for(role).has(rule) { result.undoes(rule) }
+  }
+
   @reversals.get(role) else no_reversals
 }

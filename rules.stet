@@ -21,6 +21,16 @@ pub data Rule {
 
 // Returns the longest stem change that fits `word`.
 pub fn Rule.stem_change(self, word: [Char]) -> read StemChange? {
+  require word.ends_with(@removed)
+
+  spec kept = word[..word.size - @removed.size]
+  claim (result is none) == every change in @stem_changes { not kept.ends_with(change.from) }
+  claim if result is some(longest) {
+    @stem_changes.has(longest) and kept.ends_with(longest.from) and every change in @stem_changes {
+      if kept.ends_with(change.from) { change.from.size <= longest.from.size }
+    }
+  }
+
   stem = @stem_of(word)
   at = try @stem_changes.find_max_by(change => (stem.ends_with(change.from), change.from.size))
   if stem.ends_with(@stem_changes[at].from) { @stem_changes[at] } else { none }
@@ -29,9 +39,20 @@ pub fn Rule.stem_change(self, word: [Char]) -> read StemChange? {
 pub fn Rule.apply(self, word: [Char]) -> List<Char> {
   require word.ends_with(@removed)
 
+  // Only the ending and the end of the stem are replaced.
+  claim if @stem_change(word) is some(change) {
+    replaces_tail(word, result, change.from + @removed, change.to + @added)
+  } else {
+    replaces_tail(word, result, @removed, @added)
+  }
+
   stem = @stem_of(word)
   change = @stem_change(word) else return stem + @added
   stem[..stem.size - change.from.size] + change.to + @added
+}
+
+pub spec fn replaces_tail(word: [Char], form: [Char], from: [Char], to: [Char]) -> Bool {
+  word.ends_with(from) and form == word[..word.size - from.size] + to
 }
 
 fn Rule.stem_of(self, word: [Char]) -> [Char] {

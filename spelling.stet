@@ -17,7 +17,14 @@ pub fn text_of(letters: [Char]) -> Text {
 
 pub fn lower(letters: [Char]) -> List<Char> { letters.map(letter => unicode.lower_char(letter)) }
 
-pub fn key_of(letters: [Char]) -> List<Char> { letters.map(letter => fold(letter)) }
+pub fn key_of(letters: [Char]) -> List<Char> {
+  claim result == folded(letters)
+
+  letters.map(letter => fold(letter))
+}
+
+// The same for a proof's lists, which can be longer than the code's.
+pub spec fn folded(letters: [Char]) -> [Char] { letters.map(letter => fold(letter)) }
 
 // All three apostrophes are in everyday use.
 fn fold(letter: Char) -> Char {
