@@ -2,7 +2,7 @@
 // letters, the rules often overlap and tie. The model calls nothing of the library's.
 
 import ../compiler
-import ../grammar { Gender, Role }
+import ../grammar { Case, Gender, Part, Role }
 import ../inflection { Name, inflect }
 import ../lookup { Query, base_names }
 
@@ -15,14 +15,21 @@ table Letter | text: Str {
 type Piece = List<Letter> where it.size <= 2
 type Shape = ending | classed_exception | spelled_exception | hyphenated_exception
 
-// A line for the dative of surnames. It may change the stem in two ways, one longer than the other.
+type Parts = List<Part> where 1 <= it.size <= 3
+type Genders = List<Gender> where 1 <= it.size <= 2
+
+// What a line says of one case. Only a spelled-out exception can leave a case to other rules.
+type Cell { added: Piece, changes_stem: Bool, is_left_out: Bool }
+
+// A line may change the stem in two ways, one longer than the other.
 type Line {
   shape: Shape,
-  gender: Gender,
+  parts: Parts,
+  genders: Genders,
   before: Piece,
   removed: Letter?,
-  added: Piece,
-  change: (Letter, Letter)?,
+  change: (Letter, Letter),
+  cells: [Cell; 6],
 }
 
 type Lines = List<Line> where it.size <= 8
@@ -40,10 +47,23 @@ fn Line.pattern(self) -> Text {
   }
 }
 
-fn Line.form(self, word: Str) -> Text {
-  if @shape == :spelled_exception { return "ц{spell(@added)}" }
+const columns: List<Case> = [:genitive, :dative, :accusative, :instrumental, :locative, :vocative]
+
+fn Line.cell(self, case: Case) -> read Cell { @cells[columns.find(case) else panic("no column")] }
+
+// The compiler refuses an exception that leaves out all six, so then none is.
+fn Line.gives(self, case: Case) -> Bool {
+  @shape != :spelled_exception
+    or not @cell(case).is_left_out
+    or @cells.all(cell => cell.is_left_out)
+}
+
+fn Line.form(self, word: Str, case: Case) -> Text {
+  cell = @cell(case)
+  if @shape == :spelled_exception { return "ц{spell(cell.added)}" }
   var stem: Text = word.trim_suffix(@nominative())
-  if @change is some((from, to)) {
+  if cell.changes_stem {
+    (from, to) = @change
     if stem.ends_with("а{from.text}") {
       stem = stem.trim_suffix("а{from.text}") + to.text
     } else if stem.ends_with(from.text) {
@@ -51,23 +71,27 @@ fn Line.form(self, word: Str) -> Text {
     }
   }
 
-  stem + spell(@added)
+  stem + spell(cell.added)
 }
 
 fn rule_file(lines: [Line]) -> Text {
   var text = ""
   for at, line in lines {
-    var dative = "-{spell(line.added)}"
-    if line.change is some((from, to)) {
-      text.add("change s{at}: {from.text}>{to.text}{to.text} а{from.text}>{to.text}\n")
-      dative.add("+s{at}")
-    }
+    (from, to) = line.change
+    text.add("change s{at}: {from.text}>{to.text}{to.text} а{from.text}>{to.text}\n")
 
-    text.add("class c{at} -{line.nominative()}: -о {dative} -о -о -о -о\n")
-    scope = "surname {line.gender}"
+    cells = line.cells.map(cell => {
+      if cell.changes_stem { "-{spell(cell.added)}+s{at}" } else { "-{spell(cell.added)}" }
+    })
+
+    text.add("class c{at} -{line.nominative()}: {cells.join(" ")}\n")
+
+    parts = line.parts.map(part => part.name).join(",")
+    scope = "{parts} {line.genders.map(gender => gender.name).join(",")}"
+    forms = columns.map(case => if line.gives(case) { line.form("", case) } else { "_" })
     text.add(match line.shape {
       :ending => "ending {scope} -{line.pattern()}: c{at}\n"
-      :spelled_exception => "exception {scope} {line.pattern()}: _ {line.form("")} _ _ _ _\n"
+      :spelled_exception => "exception {scope} {line.pattern()}: {forms.join(" ")}\n"
       :classed_exception | :hyphenated_exception => "exception {scope} {line.pattern()}: c{at}\n"
     })
   }
@@ -75,31 +99,37 @@ fn rule_file(lines: [Line]) -> Text {
   text
 }
 
-// The dative of a man's surname, or none if it needs review.
-fn model(lines: [Line], name: Str) -> Text? {
-  mens = lines.filter(line => line.gender == :masculine)
-  exceptions = mens.filter(line => line.shape != :ending and line.pattern() == name)
-  if not exceptions.is_empty() { return common_form(exceptions, name) }
+// The form of a name in small letters, or none if it needs review.
+fn model(lines: [Line], name: Str, role: Role) -> Text? {
+  if role.case == :nominative { return name }
+  own = lines.filter(line => {
+    line.parts.has(role.part) and line.genders.has(role.gender) and line.gives(role.case)
+  })
 
-  (first, rest) = name.cut('-')
-  if rest is some(second) {
-    return "{try model(lines, first)}-{try model(lines, second)}"
+  exceptions = own.filter(line => line.shape != :ending and line.pattern() == name)
+  if not exceptions.is_empty() { return common_form(exceptions, name, role.case) }
+
+  if name.has('-') {
+    var forms = List<Text>()
+    for word in name.split('-') { forms.push(try model(lines, word, role)) }
+    return forms.join("-")
   }
 
-  endings = mens.filter(line => line.shape == :ending and name.ends_with(line.pattern()))
+  endings = own.filter(line => line.shape == :ending and name.ends_with(line.pattern()))
   longest = try endings.map(line => line.pattern().size).max()
   if name.char_count() < 2 { return none }
-  common_form(endings.filter(line => line.pattern().size == longest), name)
+  common_form(endings.filter(line => line.pattern().size == longest), name, role.case)
 }
 
-fn common_form(lines: [Line], word: Str) -> Text? {
-  forms = Set.of(lines.map(line => line.form(word))).keys()
+fn common_form(lines: [Line], word: Str, case: Case) -> Text? {
+  forms = Set.of(lines.map(line => line.form(word, case))).keys()
   if forms is [form] { form } else { none }
 }
 
-// Every word of up to three letters, alone and on either side of a hyphen.
+// Every word of up to three letters, alone and on either side of a hyphen, and a few of three
+// words.
 fn small_names() -> List<Text> {
-  var words: List<Text> = [""], names = List<Text>()
+  var words: List<Text> = [""], names: List<Text> = ["ка-ка-ка", "ак-кц-ца", "ка-к-ац"]
   for _ in 0..3 {
     words = words.flat_map(word => Letter.all.map(letter => "{word}{letter.text}"))
     for word in words { names.extend([word, "ка-{word}", "{word}-ац"]) }
@@ -108,31 +138,91 @@ fn small_names() -> List<Text> {
   names
 }
 
-const role = Role { part: :surname, gender: :masculine, case: :dative }
+fn capitals(text: Str) -> Text { text.replace("а", "А").replace("к", "К").replace("ц", "Ц") }
 
-test "a name gets the model's form, in any capitals and any order of lines" (lines: Lines) {
+fn small(text: Str) -> Text { text.replace("А", "а").replace("К", "к").replace("Ц", "ц") }
+
+// Says which of a name's characters are capitals.
+type Style = [Bool; 8]
+
+fn styled(text: Str, style: Style) -> Text {
+  var written = ""
+  for at, letter in text.char_list() {
+    written.add(if style[at] { capitals("{letter}") } else { "{letter}" })
+  }
+
+  written
+}
+
+test "a name gets the model's form, in any capitals and any order of lines" (
+  lines: Lines,
+  role: Role,
+  style: Style,
+) {
   book = compiler.compile(rule_file(lines))
   reversed = compiler.compile(rule_file(lines.reversed()))
   for text in small_names() {
     verdict = inflect(book, Name { text }, role).verdict
     in_capitals = inflect(reversed, Name { text: capitals(text) }, role).verdict
-    if model(lines, text) is some(form) {
+    mixed = inflect(book, Name { text: styled(text, style) }, role).verdict
+    if model(lines, text, role) is some(form) {
       expect verdict == :settled(form) and in_capitals == :settled(capitals(form))
+      expect mixed is :settled(written) and small(written) == form
     } else {
-      expect verdict is :review(_) and in_capitals is :review(_)
+      expect verdict is :review(_) and in_capitals is :review(_) and mixed is :review(_)
     }
   }
 }
 
-fn capitals(text: Str) -> Text { text.replace("а", "А").replace("к", "К").replace("ц", "Ц") }
+fn query_for(form: Str, role: Role) -> Query {
+  Query { form, part: role.part, gender: role.gender, case: role.case, max_combinations: 9999 }
+}
 
-test "a form's bases are the names that the model inflects to it" (lines: Lines) {
+test "a form's bases are the names that the model inflects to it" (lines: Lines, role: Role) {
   book = compiler.compile(rule_file(lines))
   for text in small_names() {
-    form = model(lines, text) else continue
-    query = Query { form, part: :surname, gender: :masculine, case: :dative, max_combinations: 999 }
-    bases = base_names(book, query).map(base => base.name.text)
-    expect bases.has(text) and Set.of(bases).size == bases.size
-    expect bases.all(base => model(lines, base) == form)
+    form = model(lines, text, role) else continue
+    bases = base_names(book, query_for(form, role)).map(base => base.name.text)
+    expect bases.has(text) and Set.of(bases).size == bases.size and bases.is_sorted()
+    expect bases.all(base => model(lines, base, role) == form)
+  }
+}
+
+// A form doesn't show the capitals of letters that were replaced, so the base may have others.
+test "a name in any capitals is among the bases of its form" (
+  lines: Lines,
+  role: Role,
+  style: Style,
+) {
+  book = compiler.compile(rule_file(lines))
+  for text in small_names() {
+    for written in [capitals(text), styled(text, style)] {
+      :settled(form) = inflect(book, Name { text: written }, role).verdict else continue
+      expect base_names(book, query_for(form, role)).any(base => small(base.name.text) == text)
+    }
+  }
+}
+
+test "leaving out the gender or the case lists the bases for each in turn" (
+  lines: Lines,
+  role: Role,
+  at: u8,
+) {
+  book = compiler.compile(rule_file(lines))
+  names = small_names()
+  text = names[Int(at) % names.size]
+  query = query_for(model(lines, text, role) else text, role)
+  for gender in [role.gender, none] {
+    for case in [role.case, none] {
+      genders: List<Gender> = if gender is some(one) { [one] } else { [:masculine, :feminine] }
+      cases: List<Case> = if case is some(one) { [one] } else { [Case.nominative] + columns }
+      expect base_names(book, Query { ..query, gender, case }) == genders.flat_map(each_gender => {
+        cases.flat_map(each_case => base_names(book, Query {
+          ..query,
+          gender: each_gender,
+          case: each_case,
+        }))
+      })
+    }
   }
 }
