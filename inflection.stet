@@ -20,7 +20,12 @@ export fn inflect(book: Rulebook, name: Name, role: Role) -> Inflection {
     if own.case == role.case and result.verdict is :settled(form) { form == own.form }
   }
 
-  // And nothing holds one up, unless it's blank or another contradicts it.
+  // A blank one is never given out, since it would drop a part from a full name.
+  claim every own in name.recorded {
+    if own.case == role.case and is_blank(own.form) { result.verdict is :review(_) }
+  }
+
+  // Nothing holds one up, unless it's blank or another contradicts it.
   claim every own in name.recorded {
     if own.case == role.case and not is_blank(own.form) and is_undisputed(own, name.recorded) {
       result.verdict == :settled(own.form)
@@ -32,6 +37,15 @@ export fn inflect(book: Rulebook, name: Name, role: Role) -> Inflection {
       and not is_blank(name.text)
       and every own in name.recorded { own.case != role.case } {
     result == by_rules(book.rules_for(role), spelling.tidy(name.text))
+  }
+
+  // In the nominative it's the name itself, and a blank name has no form in any case.
+  claim if every own in name.recorded { own.case != role.case } {
+    if is_blank(name.text) {
+      result.verdict is :review(_)
+    } else if role.case == :nominative {
+      result.verdict == :settled(spelling.text_of(spelling.tidy(name.text)))
+    }
   }
 
   recorded = name.recorded.filter(own => own.case == role.case)
@@ -111,6 +125,16 @@ fn by_best_rules(rules: RuleSet, word: [Char]) -> Inflection {
         and not is_too_short(word_key, best_rules)
         and every rule in best_rules { form_by(rule, word) == form } {
       result.verdict == :settled(form)
+    }
+  }
+
+  // A word that's too short gets no form. Any other has a reason for each of its best rules, so a
+  // reviewer sees every choice and its line.
+  claim if is_too_short(word_key, best_rules) {
+    result.verdict is :review(_)
+  } else {
+    result.reasons.size == best_rules.size and every at, rule in best_rules {
+      result.reasons[at].line == rule.line and result.reasons[at].form == form_by(rule, word)
     }
   }
 

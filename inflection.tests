@@ -32,17 +32,21 @@ fn outcome(name: Name, case: Case) -> Text {
 fn surname(text: Str, case: Case) -> Text { outcome(Name { text }, case) }
 
 test surname {
-  "Сорока", :dative         => "Сороці"
-  " СОРОКА\n", :dative      => "СОРОЦІ"
-  "Білии\u{306}", :genitive => "Білого"
-  "Дюма", :dative           => "Дюма"
-  "О", :dative              => "О"
-  "Сорока-Білий", :dative   => "Сороці-Білому"
-  "Дюма-Білий", :dative     => "Дюма-Білому"
-  "Кара-Мурза", :dative     => "Кара-Мурзі"
-  "Кобзар", :vocative       => "Кобзаре"
-  "Рот", :dative            => "Роту"
-  "Smith ", :nominative     => "Smith"
+  "Сорока", :dative            => "Сороці"
+  " СОРОКА\n", :dative         => "СОРОЦІ"
+  "Білии\u{306}", :genitive    => "Білого"
+  "Дюма", :dative              => "Дюма"
+  "О", :dative                 => "О"
+  "Сорока-Білий", :dative      => "Сороці-Білому"
+  "Дюма-Білий", :dative        => "Дюма-Білому"
+  "Кара-Мурза", :dative        => "Кара-Мурзі"
+  "Кобзар", :vocative          => "Кобзаре"
+  "Рот", :dative               => "Роту"
+  "Ян", :dative                => "Яну"
+  "Сорока-Дюма-Білий", :dative => "Сороці-Дюма-Білому"
+  "кара-МУРЗА", :dative        => "кара-МУРЗІ"
+  "Білии\u{306}", :nominative  => "Білий"
+  "Smith ", :nominative        => "Smith"
 }
 
 test surname {
@@ -52,6 +56,9 @@ test surname {
   "Гюго", :genitive         => "no_rule: no rule fits Гюго"
   "Дюм\u{61}", :genitive    => "stray_character: \"a\" (U+0061) in Дюм\u{61} isn't a Ukrainian letter"
   "Т", :genitive            => "too_short: \"Т\" is too short to inflect"
+  "'Т", :genitive           => "too_short: \"'Т\" is too short to inflect"
+  "Т-Білий", :genitive      => "too_short: \"Т\" is too short to inflect"
+  "Гюго-Т", :genitive       => "no_rule: no rule fits Гюго"
   "Ий", :genitive           => "too_short: \"Ий\" is too short to inflect"
   "Білий-", :genitive       => "too_short: \"\" is too short to inflect"
   " ", :genitive            => "blank: the name is blank"
@@ -69,6 +76,9 @@ test with_datives {
   "Кобзар", ["Кобзареві"], :dative        => "Кобзареві"
   "van Dijk", [" van Dijku"], :dative     => " van Dijku"
   "Сорока", ["Сороці", "Сорокі"], :dative => "disagreement: Сорока could be Сороці or Сорокі"
+  "Сорока", ["Сороці", "сороці"], :dative => "disagreement: Сорока could be Сороці or сороці"
+  "Сорока", ["Сороці", ""], :dative       => "blank: the recorded form of Сорока is blank"
+  "", ["Сороці"], :dative                 => "Сороці"
   "Сорока", ["\u{a0}"], :dative           => "blank: the recorded form of Сорока is blank"
 }
 
