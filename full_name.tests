@@ -42,3 +42,12 @@ test "one part in doubt holds up the whole name, until its form is recorded" {
 test "a man's rules aren't used for a woman" {
   expect dative(FullName { surname: roman }, :feminine).verdict is :review(_)
 }
+
+test "a part that can't be seen holds up the whole name, as its text or as its recorded form" {
+  unseen = each("", " ", "\u{a0}", "\u{200b}", "\u{feff}", "\u{ad}", " \u{200e} ")
+  recorded = Name { text: "Роман", recorded: [RecordedForm { case: :nominative, form: unseen }] }
+  name = FullName { surname: roman, given: each(Name { text: unseen }, recorded) }
+  book = compiler.compile(source)
+  expect inflect_full(book, name, :masculine, :nominative).verdict
+    is :review(Review { doubt: :blank, .. })
+}

@@ -61,7 +61,14 @@ spec fn is_undisputed(own: RecordedForm, recorded: [RecordedForm]) -> Bool {
   every other in recorded { other.case != own.case or other.form == own.form }
 }
 
-fn is_blank(text: Str) -> Bool { unicode.trim(text).is_empty() }
+// A zero-width space looks as empty as a space does, and would leave a gap in a document.
+fn is_blank(text: Str) -> Bool {
+  for each in text.chars {
+    if not each.is_space() and not unicode.is_default_ignorable(each) { return false }
+  }
+
+  true
+}
 
 fn by_record(name: Str, recorded: [RecordedForm]) -> Inflection {
   if recorded.any(own => is_blank(own.form)) {

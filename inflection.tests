@@ -70,16 +70,17 @@ fn with_datives(text: Str, forms: [Str], case: Case) -> Text {
 }
 
 test with_datives {
-  "Сорока", ["Сорокі"], :dative           => "Сорокі"
-  "Сорока", ["Сорокі"], :locative         => "Сороці"
-  "Дюма", ["Дюмі", "Дюмі"], :dative       => "Дюмі"
-  "Кобзар", ["Кобзареві"], :dative        => "Кобзареві"
-  "van Dijk", [" van Dijku"], :dative     => " van Dijku"
-  "Сорока", ["Сороці", "Сорокі"], :dative => "disagreement: Сорока could be Сороці or Сорокі"
-  "Сорока", ["Сороці", "сороці"], :dative => "disagreement: Сорока could be Сороці or сороці"
-  "Сорока", ["Сороці", ""], :dative       => "blank: the recorded form of Сорока is blank"
-  "", ["Сороці"], :dative                 => "Сороці"
-  "Сорока", ["\u{a0}"], :dative           => "blank: the recorded form of Сорока is blank"
+  "Сорока", ["Сорокі"], :dative               => "Сорокі"
+  "Сорока", ["Сорокі"], :locative             => "Сороці"
+  "Дюма", ["Дюмі", "Дюмі"], :dative           => "Дюмі"
+  "Кобзар", ["Кобзареві"], :dative            => "Кобзареві"
+  "van Dijk", [" van Dijku"], :dative         => " van Dijku"
+  "Сорока", ["Сороці", "Сорокі"], :dative     => "disagreement: Сорока could be Сороці or Сорокі"
+  "Сорока", ["Сороці", "сороці"], :dative     => "disagreement: Сорока could be Сороці or сороці"
+  "Сорока", ["Сороці", ""], :dative           => "blank: the recorded form of Сорока is blank"
+  "Сорока", ["\u{200b}Со\u{ad}році"], :dative => "\u{200b}Со\u{ad}році"
+  "", ["Сороці"], :dative                     => "Сороці"
+  "Сорока", ["\u{a0}"], :dative               => "blank: the recorded form of Сорока is blank"
 }
 
 fn reasoning(text: Str, case: Case) -> List<Text> {
