@@ -100,6 +100,53 @@ func TestFullNameInDoubtHasOnlyItsParts(t *testing.T) {
 	expect(t, got.Patronymic, nil)
 }
 
+// Go decides which parts a person has, so the library's proofs don't cover it.
+func TestOnlyAZeroPartIsLeftOut(t *testing.T) {
+	rules := sample(t)
+	for _, test := range []struct {
+		given Name
+		want  string
+		err   error
+	}{
+		{Name{}, "Петренку Іллічу", nil},
+		{Name{Recorded: []RecordedForm{{Dative, "Андрію"}}}, "Петренку Андрію Іллічу", nil},
+		{Name{Recorded: []RecordedForm{{Genitive, "Андрія"}}}, "", &Review{Blank, "the name is blank"}},
+		{Name{Text: " "}, "", &Review{Blank, "the name is blank"}},
+	} {
+		got, err := rules.InflectFull(FullName{petrenko.Surname, test.given, petrenko.Patronymic}, Masculine, Dative)
+		expect(t, err, test.err)
+		expect(t, got.Form, test.want)
+	}
+}
+
+func TestEveryNameOnFileInEveryRole(t *testing.T) {
+	rules := sample(t)
+	for inCase := Nominative; inCase <= Vocative; inCase++ {
+		// Дюма never changes by the rules, so its record has to take away just this case.
+		overruled := Name{"Дюма", []RecordedForm{{inCase, "Дюмі"}}}
+		namesake := Name{"Dumas", []RecordedForm{{inCase, "Дюма"}}}
+		found, err := rules.BaseNames(Query{Form: "Дюма", Part: Surname, OnFile: []Name{namesake, overruled}})
+		expect(t, err, nil)
+
+		var got, want []BaseName
+		for _, base := range found {
+			if base.Name.Text == "Дюма" || base.Name.Text == "Dumas" {
+				got = append(got, BaseName{Name: base.Name, Gender: base.Gender, Case: base.Case})
+			}
+		}
+		for _, gender := range []Gender{Masculine, Feminine} {
+			for each := Nominative; each <= Vocative; each++ {
+				name := overruled
+				if each == inCase {
+					name = namesake
+				}
+				want = append(want, BaseName{Name: name, Gender: gender, Case: each})
+			}
+		}
+		expect(t, got, want)
+	}
+}
+
 func TestBaseNames(t *testing.T) {
 	rules := sample(t)
 	own := Name{"Інга", []RecordedForm{{Dative, "Інгі"}}}
