@@ -118,6 +118,9 @@ fn inner_break(line: [Char]) -> Char? {
 }
 
 fn Compiler.define_change(edit self, name: Str, pairs: [Str]) {
+  // No pair is dropped.
+  claim if succeeds { @changes.get(name) is some(kept) and kept.size == pairs.size }
+
   if @changes.has(name) { fail @error("the stem change {name} is already defined") }
   if pairs.is_empty() { fail @error("a stem change needs at least one FROM>TO") }
 

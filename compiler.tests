@@ -42,6 +42,14 @@ test "an exception can spell out some forms, and leave the rest to the endings" 
   expect forms(book, "інга") == "інги інгі інгу інгою інгі інго"
 }
 
+test "the last pair of a long stem change is used too" {
+  pairs = "бвгґджзклмнпрстфхцчш".char_list().map(letter => "{letter}>{letter}{letter}").join(" ")
+  book = compiled(
+    "change double: {pairs}\nclass long -а: -и - - - - -о+double\nending given feminine -а: long"
+  )
+  expect forms(book, "даша") == "даши даш даш даш даш дашшо"
+}
+
 test "a file from a word processor compiles" {
   book = compile(
     "\u{feff}class мʼяка -Я: -Ї -і\u{308} -ю\u{a0}-єю -ї -є\r\n\r\nending given feminine -ія: мʼяка\r\n"

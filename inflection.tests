@@ -1,4 +1,5 @@
 import ./compiler
+import ./verdicts { Review, Verdict }
 
 const source = """
   change soften: г>з к>ц х>с
@@ -95,6 +96,9 @@ test "each word and each rule that's equally good has a reason" {
     "Дюма, exception, line 11: an exception puts it in class fixed, which keeps the ending",
   ]
 
+  expect inflected(Name { text: "Сорока-Дюма-Білий" }, :dative).reasons.map(reason => reason.word)
+    == ["Сорока", "Дюма", "Білий"]
+
   expect reasoning("Кобзар", :dative) == [
     "Кобзару, ending, line 8: its ending -ар is in class hard, which turns -∅ into -у",
     "Кобзарю, ending, line 9: its ending -ар is in class soft, which turns -∅ into -ю",
@@ -104,4 +108,47 @@ test "each word and each rule that's equally good has a reason" {
     "Рота, exception, line 13: an exception gives this form",
     "Рту, exception, line 14: an exception gives this form",
   ]
+}
+
+fn genitive_by(rule_file: Str, text: Str) -> Verdict {
+  book = compiler.compile(rule_file) catch e { panic("{e.message}") }
+  inflect(book, Name { text }, Role { part: :given, gender: :feminine, case: :genitive }).verdict
+}
+
+test "a word goes to review if even one of its best rules would leave no stem" {
+  rule_file = """
+    class short -я: -ї - - - - -
+    class long -ія: -ії - - - - -
+    ending given feminine -ія: short
+    ending given feminine -ія: long
+    """
+
+  expect genitive_by(rule_file, "Лія") == :settled("Лії")
+  expect genitive_by(rule_file, "Ія") is :review(Review { doubt: :too_short, .. })
+}
+
+test "any apostrophe in a rule matches any in a name, which keeps its own, and a new one is the rule's" {
+  theirs = each("'", "’", "\u{2bc}")
+  own = each("'", "’", "\u{2bc}")
+  rule_file = """
+    change drop: р{theirs}>р
+    change insert: в>в{theirs}
+    class in-ending -: -{theirs}ї - - - - -
+    class in-stem -а: -ї+insert - - - - -
+    class out-of-ending -{theirs}я: -і - - - - -
+    class out-of-stem -я: -і+drop - - - - -
+    ending given feminine -в: in-ending
+    ending given feminine -ва: in-stem
+    ending given feminine -ф{theirs}я: out-of-ending
+    ending given feminine -р{theirs}я: out-of-stem
+    exception given feminine Мар{theirs}яна: Мар{theirs}яни _ _ _ _ _
+    exception given feminine Руф: Руф{theirs}ї _ _ _ _ _
+    """
+
+  expect genitive_by(rule_file, "Мар{own}яна") == :settled("Мар{own}яни")
+  expect genitive_by(rule_file, "Соф{own}я") == :settled("Софі")
+  expect genitive_by(rule_file, "Дар{own}я") == :settled("Дарі")
+  expect genitive_by(rule_file, "Любов") == :settled("Любов{theirs}ї")
+  expect genitive_by(rule_file, "Єва") == :settled("Єв{theirs}ї")
+  expect genitive_by(rule_file, "Руф") == :settled("Руф{theirs}ї")
 }

@@ -34,6 +34,20 @@ test surnames {
   "", :nominative               => ""
 }
 
+test "a base has the form's own apostrophe, and a new one has to be the rule file's" {
+  mark = each("'", "’", "\u{2bc}")
+  query = Query {
+    form: "Дар{mark}єю",
+    part: :given,
+    gender: :feminine,
+    case: :instrumental,
+    max_combinations: 1,
+  }
+
+  expect texts(query).words().has("Дар{mark}я")
+  expect texts(Query { ..query, form: "Любов{mark}ю" }).words().has("Любов") == (mark == "’")
+}
+
 // Кобзар itself goes to review, so it doesn't inflect back.
 expect surnames("Кобзара", :genitive) == "Кобзаро"
 

@@ -1,9 +1,11 @@
 fn key(text: Str) -> Text { text_of(key_of(tidy(text))) }
 
+// U+1E030 is a raised а. It has to stay stray, and not be tidied into the letter.
 test key {
   "ҐАЛАҐАН"       => "ґалаґан"
   "\u{a0}Ганна\t" => "ганна"
   "Андріи\u{306}" => "андрій"
+  "Іван\u{1e030}" => "іван\u{1e030}"
   "Лук'ян"        => "лук’ян"
   "Лук\u{2bc}ян"  => "лук’ян"
 }
@@ -53,6 +55,8 @@ test respelled {
   "ользі", "ОЛЬГА"                      => "ОЛЬЗІ"
   "ользі", "ольга"                      => "ользі"
   "макдональда", "МакДональд"           => "МакДональда"
+  "ользі", "ОльгА"                      => "Ользі"
+  "вівці", "овець"                      => "вівці"
   "вівці", "Овець"                      => "Вівці"
   "лук’яна", "Лук'ян"                   => "Лук'яна"
   "лук’яна", "ЛУК\u{2bc}ЯН"             => "ЛУК\u{2bc}ЯНА"
