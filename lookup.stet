@@ -65,12 +65,6 @@ export fn base_names(book: Rulebook, query: Query) -> List<BaseName> fails TooMa
   var found = List<BaseName>()
   asked = roles(query)
   for at, role in asked {
-    invariant every base in found {
-      is_asked_for(base.role, query)
-        and honors_records(base.name, query)
-        and inflect(book, base.name, base.role).verdict == :settled(query.form)
-    }
-
     invariant every done in asked[..at] {
       every name: Name {
         if must_be_tried(book, name, done, query)

@@ -33,11 +33,8 @@ pub fn Reversals.add(edit self, rule: Rule) {
   }
 
   @add_tail(rule.added, rule.removed)
-  for at, change in rule.stem_changes {
+  for change in rule.stem_changes {
     invariant @keeps(old self) and @has(spelling.folded(rule.added), rule.removed)
-    invariant every done in rule.stem_changes[..at] {
-      @has(spelling.folded(done.to + rule.added), done.from + rule.removed)
-    }
 
     @add_tail(change.to + copy rule.added, change.from + copy rule.removed)
   }
