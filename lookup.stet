@@ -82,7 +82,12 @@ export fn base_names(book: Rulebook, query: Query) -> List<BaseName> fails TooMa
 }
 
 // Keeps the names that take exactly this form.
-fn inflecting_back(book: Rulebook, names: [Name], role: Role, form: Str) -> List<BaseName> {
+fn inflecting_back(
+  book: Rulebook,
+  take names: List<Name>,
+  role: Role,
+  form: Str,
+) -> List<BaseName> {
   claim every base in result {
     base.role == role
       and names.has(base.name)
@@ -96,7 +101,7 @@ fn inflecting_back(book: Rulebook, names: [Name], role: Role, form: Str) -> List
   }
 
   var found = List<BaseName>()
-  for name in names {
+  for name in take names {
     back = inflect(book, name, role)
     if back.verdict is :settled(given) and given == form {
       found.push(BaseName { name, role, reasons: back.reasons })
@@ -168,20 +173,21 @@ fn candidates(book: Rulebook, query: Query, role: Role) -> List<Name> {
     if query.form.has('-') { texts.extend(word_combinations(book, query, role)) }
   }
 
-  names = Set.of(query.on_file).keys() + not_on_file(texts.keys(), query)
+  names = Set.of(query.on_file).keys() + not_on_file(texts, query)
   names.sorted_by(name => name.text[..])
 }
 
 // `inflect` tidies a name, so stray spaces in a record don't make it someone else's.
-fn not_on_file(texts: [Text], query: Query) -> List<Name> {
+fn not_on_file(texts: Set<Text>, query: Query) -> List<Name> {
   claim every name: Name {
     result.has(name) == (texts.has(name.text) and is_unfiled(name, query))
   }
 
+  names = texts.map(text => Name { text })
+  if query.on_file.is_empty() { return names }
+
   filed = Set.of(query.on_file.map(name => spelling.tidy(name.text)))
-  texts
-    .filter(text => filed.is_empty() or not filed.has(spelling.tidy(text)))
-    .map(text => Name { text })
+  names.filter(name => not filed.has(spelling.tidy(name.text)))
 }
 
 fn guesses(book: Rulebook, form: Str, role: Role) -> List<Text> {
