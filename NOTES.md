@@ -41,6 +41,8 @@
 - A rule file's lines end with LF or CR LF. Any other line break (CR, VT, FF, U+0085, U+2028 or
   U+2029) is a mistake if there's more text after it, even in a comment.
 - A name that would go to review is never suggested as a base.
+- A base that isn't on file is written with the form's capitals and apostrophes. Other spellings
+  that give the same form, such as ПетренкО for Петренка, aren't listed.
 - A lookup judges a name on file by its recorded forms, and doesn't also suggest the same text
   without them. Texts are compared without the spaces around them, and in NFC.
 - A lookup fails if a hyphenated form's words have more combinations of bases than the caller allows

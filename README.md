@@ -93,28 +93,55 @@ the two disagree. NOTES.md has the finer points.
 
 ## What's proved
 
-These hold for every name and every set of compiled rules, in calls that return:
+These hold for every rule file, name and query, in calls that return.
 
+**Compiling**
+- No rule is silently dropped. If a file compiles, each `ending` and `exception` line has a rule for
+  every part, gender, case and ending or name that it covers, and there are no other rules. A stem
+  change has as many pairs as its line does.
+- No comment in such a file hides a line, after any of Unicode's line breaks.
+
+That a rule gets the right letters from its class or its line is only tested. So are that a good file
+is accepted, and that a mistake is refused with its line.
+
+**Inflecting**
 - A recorded form is returned exactly as it is, whatever the rules say. If it's blank, or another
-  for the same case contradicts it, no other form is returned in its place.
-- Otherwise, outside the nominative, a word only gets a form that all of its best rules give, and
-  there has to be one. The best are its exceptions, or else those with the longest matching ending.
-  If they agree, the word is settled, unless the name has a stray character or the word is too short.
-  A hyphenated name counts as one word if it has an exception of its own.
-- Adding a compiled rule loses no other, and affects only its own part, gender and case.
+  for the same case contradicts it, the name goes to review.
+- Otherwise a blank name goes to review, and the nominative is the name itself, tidied.
+- In the other cases, a word only gets a form that all of its best rules give, and there has to be
+  one. The best are its exceptions, or else those with the longest matching ending. If they agree,
+  the word is settled. But it goes to review if it's too short, or the name has a stray character
+  anywhere. A hyphenated name counts as one word if it has an exception of its own.
+- A rule replaces only its ending, and the end of the stem by the longest pair that fits.
 - A full name is settled exactly when it has a part and all its parts are settled. It's then their
   forms, in order, with spaces between them.
-- Every suggested base name inflects back to exactly the form given. That's because each is checked
-  on every call, and dropped if it doesn't.
 
-## What's only tested
+What counts as blank, stray or too short is only tested, and so are tidying, capitals, apostrophes,
+splitting at hyphens and the wording of the reasoning. The alphabet is tested against every character
+in Unicode.
 
-- Reading a rule file, the letters that a rule produces, capitals and apostrophes, splitting at
-  hyphens, what counts as blank, stray or too short, and the wording of the reasoning.
-- That a lookup misses no base name. tests/model.tests compares both directions with a plain model,
-  on generated rule files.
-- The Go package and the command, including calls from many goroutines. test/hosts.sh runs these
-  tests. That no call panics isn't proved, and Go would get a panic as an error.
+**Looking up**
+- Every suggested base inflects back to exactly the form given. That's because each is checked on
+  every call, and dropped if it doesn't.
+- A name on file is only suggested with its recorded forms, and no other base has any.
+- A lookup tries all the genders and cases that the query allows, and no others. In each, these are
+  listed if they inflect back: every name on file, the form itself as a nominative, and every word
+  that one rule turns into the form, written with the form's capitals and apostrophes. The last two
+  give way to a name on file with the same text.
+- A lookup of a form with no hyphen never fails for too many combinations.
+
+That no base is missed is only tested for a hyphenated form whose words are inflected one by one, and
+for a name whose capitals or apostrophes the form doesn't show. So are the order of the list and the
+limit on combinations.
+
+## How the rest is tested
+
+tests/model.tests compares inflection and lookup with a plain model, on generated rule files, for any
+part, gender and case, and in mixed capitals. namecase.tests has real declensions.
+
+Nothing is proved about the Go package or the command. test/hosts.sh runs their tests, which include
+calls from many goroutines. That no call panics isn't proved either, and Go would get a panic as an
+error.
 
 On one core, a full name takes about 5 µs. A file of 100,000 spelled-out exceptions takes about half
 a gigabyte once it's compiled.
