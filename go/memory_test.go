@@ -6,6 +6,9 @@ import (
 	"sync"
 	"testing"
 	"time"
+	"unsafe"
+
+	"namecase/internal/litter"
 )
 
 // whileCollecting repeats work in several goroutines, with the garbage collector always running.
@@ -40,5 +43,44 @@ func TestBusyServerAndNoPatronymic(t *testing.T) {
 			answer <- got.Form
 		}()
 		expect(t, <-answer, "Петренку Андрієві")
+	})
+}
+
+// The library leaves unset whatever an answer doesn't use, and Go must never take that for a pointer.
+func TestNoCallShowsGoWhatWasLeftInMemory(t *testing.T) {
+	rules := sample(t)
+	calls := []func(){
+		func() { Compile([]byte("a mistake")) },
+		func() { empty, _ := Compile(nil); empty.Close() },
+		func() { rules.BaseNames(Query{Form: "Петренка-Гнатюка", Part: Surname, MaxCombinations: 1}) },
+	}
+
+	// Missing, settled, recorded, in doubt with and without reasons, and one that stops the call.
+	names := []Name{{}, {Text: "Ілліч"}, {"", []RecordedForm{{Instrumental, "Яном"}}}, {Text: "Литвин"},
+		{Text: "Smith"}, {Text: "\xff"}}
+	for _, name := range names {
+		calls = append(calls,
+			func() { rules.Inflect(name, Surname, Masculine, Instrumental) },
+			func() { rules.BaseNames(Query{Form: name.Text, Part: Surname, OnFile: []Name{name}}) })
+		for _, given := range names {
+			for _, patronymic := range names {
+				full := FullName{name, given, patronymic}
+				calls = append(calls, func() { rules.InflectFull(full, Masculine, Instrumental) })
+			}
+		}
+	}
+
+	// Go gives a large block whole pages, and an address in the unused part of the last is a bad pointer.
+	block := make([]byte, 1<<20+1)
+	defer runtime.KeepAlive(block)
+	bad := uintptr(unsafe.Pointer(&block[len(block)-1])) + 1000
+
+	whileCollecting(t, 2*time.Second, func(int) {
+		runtime.LockOSThread()
+		defer runtime.UnlockOSThread()
+		for _, call := range calls {
+			litter.Spread(bad)
+			call()
+		}
 	})
 }
