@@ -52,7 +52,9 @@ func TestNoCallShowsGoWhatWasLeftInMemory(t *testing.T) {
 	calls := []func(){
 		func() { Compile([]byte("a mistake")) },
 		func() { empty, _ := Compile(nil); empty.Close() },
-		func() { rules.BaseNames(Query{Form: "Петренка-Гнатюка", Part: Surname, MaxCombinations: 1}) },
+		func() {
+			rules.BaseNames(Query{Form: "Петренка-Гнатюка", Part: Surname, MaxCombinations: 1})
+		},
 	}
 
 	// Missing, settled, recorded, in doubt with and without reasons, and one that stops the call.

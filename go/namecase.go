@@ -35,10 +35,11 @@ type Rules struct {
 
 // Compile compiles the contents of a rule file. A mistake in it is a *RuleError.
 func Compile(source []byte) (*Rules, error) {
-	heap := newHeap()
+	heap := newInC[C.namecase_Heap]()
 	input := C.namecase_Bytes{data: (*C.uint8_t)(unsafe.SliceData(source)), size: C.size_t(len(source))}
-	var result C.namecase_RulebookOrRuleError
-	err := try(func() C.namecase_TryStatus { return C.namecase_try_compile(heap, input, &result) })
+	result := newInC[C.namecase_RulebookOrRuleError]()
+	defer C.free(unsafe.Pointer(result))
+	err := try(func() C.namecase_TryStatus { return C.namecase_try_compile(heap, input, result) })
 	if err == nil && result.kind == C.namecase_RulebookOrRuleError_failed {
 		mistake := (*C.namecase_RuleError)(unsafe.Pointer(&result.anon0))
 		err = &RuleError{Line: int(mistake.line), Message: goString(mistake.message)}
@@ -64,13 +65,14 @@ func (r *Rules) Close() {
 // and the Inflection has the reasoning but no Form.
 func (r *Rules) Inflect(name Name, part Part, gender Gender, inCase Case) (Inflection, error) {
 	var answer Inflection
-	var result C.namecase_Inflection
+	result := newInC[C.namecase_Inflection]()
+	defer C.free(unsafe.Pointer(result))
 	err := r.call(func(heap *C.namecase_Heap, pins *runtime.Pinner) C.namecase_TryStatus {
 		input := cName(name, pins)
 		role := C.namecase_Role{part: cTag(part), gender: cTag(gender), case_: cTag(inCase)}
-		return C.namecase_try_inflect(heap, &r.book, &input, &role, &result)
+		return C.namecase_try_inflect(heap, &r.book, &input, &role, result)
 	}, func() error {
-		answer = goInflection(result)
+		answer = goInflection(*result)
 		return asError(answer.Review)
 	})
 	return answer, err
@@ -80,21 +82,22 @@ func (r *Rules) Inflect(name Name, part Part, gender Gender, inCase Case) (Infle
 // to decide on any part, the error is the first *Review, and only the parts are filled in.
 func (r *Rules) InflectFull(name FullName, gender Gender, inCase Case) (FullInflection, error) {
 	var answer FullInflection
-	var result C.namecase_FullInflection
+	result := newInC[C.namecase_FullInflection]()
+	defer C.free(unsafe.Pointer(result))
 	err := r.call(func(heap *C.namecase_Heap, pins *runtime.Pinner) C.namecase_TryStatus {
 		input := C.namecase_FullName{
 			surname:    cOptionalName(name.Surname, pins),
 			given:      cOptionalName(name.Given, pins),
 			patronymic: cOptionalName(name.Patronymic, pins),
 		}
-		return C.namecase_try_inflect_full(heap, &r.book, &input, cTag(gender), cTag(inCase), &result)
+		return C.namecase_try_inflect_full(heap, &r.book, &input, cTag(gender), cTag(inCase), result)
 	}, func() error {
 		form, review := goVerdict(result.verdict)
 		answer = FullInflection{
 			Form:       form,
-			Surname:    goOptionalInflection(result.surname),
-			Given:      goOptionalInflection(result.given),
-			Patronymic: goOptionalInflection(result.patronymic),
+			Surname:    goOptionalInflection(&result.surname),
+			Given:      goOptionalInflection(&result.given),
+			Patronymic: goOptionalInflection(&result.patronymic),
 		}
 		return asError(review)
 	})
@@ -104,10 +107,11 @@ func (r *Rules) InflectFull(name FullName, gender Gender, inCase Case) (FullInfl
 // BaseNames lists the names that inflect to exactly the query's form, by gender, case and text.
 func (r *Rules) BaseNames(query Query) ([]BaseName, error) {
 	var answer []BaseName
-	var result C.namecase_BaseNameListOrTooManyCombinations
+	result := newInC[C.namecase_BaseNameListOrTooManyCombinations]()
+	defer C.free(unsafe.Pointer(result))
 	err := r.call(func(heap *C.namecase_Heap, pins *runtime.Pinner) C.namecase_TryStatus {
 		input := cQuery(query, pins)
-		return C.namecase_try_base_names(heap, &r.book, &input, &result)
+		return C.namecase_try_base_names(heap, &r.book, &input, result)
 	}, func() error {
 		if result.kind == C.namecase_BaseNameListOrTooManyCombinations_failed {
 			failure := (*C.namecase_TooManyCombinations)(unsafe.Pointer(&result.anon0))
@@ -131,7 +135,7 @@ func (r *Rules) call(run func(*C.namecase_Heap, *runtime.Pinner) C.namecase_TryS
 
 	var pins runtime.Pinner
 	defer pins.Unpin()
-	heap := newHeap()
+	heap := newInC[C.namecase_Heap]()
 	defer freeHeap(heap)
 	if err := try(func() C.namecase_TryStatus { return run(heap, &pins) }); err != nil {
 		return err
@@ -155,11 +159,14 @@ func try(run func() C.namecase_TryStatus) error {
 	return fmt.Errorf("namecase: the call stopped: %s", reason)
 }
 
-// The library keeps pointers to a heap, so it has to be in C's memory.
-func newHeap() *C.namecase_Heap {
-	heap := (*C.namecase_Heap)(C.malloc(C.sizeof_namecase_Heap))
-	*heap = C.namecase_Heap{}
-	return heap
+// newInC returns a zeroed T in C's memory, which is where all that the library writes to has to be.
+// It keeps pointers to a heap, and it leaves junk in the parts of a result that aren't used. In Go's
+// memory, the collector would take that junk for pointers, and end the process.
+func newInC[T any]() *T {
+	size := unsafe.Sizeof(*new(T))
+	block := C.malloc(C.size_t(size))
+	clear(unsafe.Slice((*byte)(block), size)) // As bytes, since it's junk until then.
+	return (*T)(block)
 }
 
 func freeHeap(heap *C.namecase_Heap) {
@@ -282,7 +289,8 @@ func goInflection(inflection C.namecase_Inflection) Inflection {
 	return Inflection{Form: form, Review: review, Reasons: reasons}
 }
 
-func goOptionalInflection(inflection C.namecase_InflectionOrNone) *Inflection {
+// This takes a pointer, since copying a none would bring its unset value into Go's memory.
+func goOptionalInflection(inflection *C.namecase_InflectionOrNone) *Inflection {
 	if !inflection.is_some {
 		return nil
 	}
