@@ -44,7 +44,18 @@ test "a man's rules aren't used for a woman" {
 }
 
 test "a part that can't be seen holds up the whole name, as its text or as its recorded form" {
-  unseen = each("", " ", "\u{a0}", "\u{200b}", "\u{feff}", "\u{ad}", " \u{200e} ")
+  unseen = each(
+    "",
+    " ",
+    "\u{a0}",
+    "\u{200b}",
+    "\u{feff}",
+    "\u{ad}",
+    " \u{200e} ",
+    "\u{0}\u{0}",
+    "\u{1f}",
+    "\u{2800}",
+  )
   recorded = Name { text: "Роман", recorded: [RecordedForm { case: :nominative, form: unseen }] }
   name = FullName { surname: roman, given: each(Name { text: unseen }, recorded) }
   book = compiler.compile(source)
