@@ -1,0 +1,32 @@
+package namecase
+
+import (
+	"testing"
+	"unicode"
+)
+
+// A character is blank exactly if it's invisible or only formats other text. This goes by Go's tables,
+// so that it shares no mistake with the library's.
+func TestWhichCharactersAreBlank(t *testing.T) {
+	rules := sample(t)
+	const brailleBlank = '\u2800'
+	var wrong []rune
+	for each := range unicode.MaxRune + 1 {
+		isUnseen := each == brailleBlank || unicode.In(each, unicode.Z, unicode.Cc, unicode.Cf,
+			unicode.Variation_Selector, unicode.Other_Default_Ignorable_Code_Point)
+		if !isUnseen && !unicode.IsGraphic(each) {
+			continue // It's unassigned or private, so Go can't say how it looks.
+		}
+		for _, name := range []Name{{Text: string(each)}, {"Ян", []RecordedForm{{Nominative, string(each)}}}} {
+			got, _ := rules.Inflect(name, Given, Masculine, Nominative)
+			isBlank := got.Review != nil && got.Review.Doubt == Blank
+			if isBlank != isUnseen || (got.Form == "") != isUnseen {
+				wrong = append(wrong, each)
+				break
+			}
+		}
+	}
+	if len(wrong) > 0 {
+		t.Errorf("%d characters are judged wrongly: %U", len(wrong), wrong)
+	}
+}
