@@ -24,7 +24,7 @@
 - The nominative is the name itself, in any script, unless a nominative has been recorded.
 - Spaces around a name are dropped, and it's put in Unicode's NFC. A recorded form is never tidied.
 - A name or a recorded form is blank if it has only spaces and invisible characters, such as a
-  zero-width space or a soft hyphen.
+  zero-width space, a soft hyphen, a NUL, or any other control or formatting character.
 - Rules ignore capitals, and treat ', ’ and ʼ as one. A form keeps the name's own capitals and
   apostrophes. New letters are capitals if the word has no small letters, and a new apostrophe is
   the one in the rule file.

@@ -61,13 +61,21 @@ spec fn is_undisputed(own: RecordedForm, recorded: [RecordedForm]) -> Bool {
   every other in recorded { other.case != own.case or other.form == own.form }
 }
 
-// A zero-width space looks as empty as a space does, and would leave a gap in a document.
+// A zero-width space or a NUL looks as empty as a space does, and would leave a gap in a document.
 fn is_blank(text: Str) -> Bool {
   for each in text.chars {
-    if not each.is_space() and not unicode.is_default_ignorable(each) { return false }
+    if not is_invisible(each) { return false }
   }
 
   true
+}
+
+fn is_invisible(character: Char) -> Bool {
+  braille_blank: Char = '\u{2800}'
+  character.is_space()
+    or character == braille_blank
+    or unicode.is_default_ignorable(character)
+    or unicode.category(character) is :control | :format
 }
 
 fn by_record(name: Str, recorded: [RecordedForm]) -> Inflection {
