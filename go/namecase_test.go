@@ -2,6 +2,7 @@ package namecase
 
 import (
 	"errors"
+	"math"
 	"os"
 	"reflect"
 	"strings"
@@ -187,6 +188,13 @@ func TestTooManyCombinations(t *testing.T) {
 	got, err := rules.BaseNames(query)
 	expect(t, err, nil)
 	expect(t, len(got), 1024)
+}
+
+func TestNoLimitOnCombinations(t *testing.T) {
+	query := Query{Form: "Петренка", Part: Surname, Gender: Masculine, Case: Genitive, MaxCombinations: math.MaxInt}
+	got, err := sample(t).BaseNames(query)
+	expect(t, err, nil)
+	expect(t, len(got), 2)
 }
 
 func TestMistakeInRules(t *testing.T) {
