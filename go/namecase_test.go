@@ -2,6 +2,7 @@ package namecase
 
 import (
 	"errors"
+	"fmt"
 	"math"
 	"os"
 	"reflect"
@@ -195,6 +196,29 @@ func TestNoLimitOnCombinations(t *testing.T) {
 	got, err := sample(t).BaseNames(query)
 	expect(t, err, nil)
 	expect(t, len(got), 2)
+}
+
+func TestLimitsOfEverySize(t *testing.T) {
+	rules := sample(t)
+	query := Query{Form: "Петренка-Гнатюка", Part: Surname, Gender: Masculine, Case: Genitive}
+	all, _ := rules.BaseNames(query)
+	expect(t, len(all), 4)
+
+	for size := math.MaxInt; size > 0; size /= 2 {
+		for _, limit := range []int{size, size/2 + 1, -size, -size - 1} {
+			query.MaxCombinations = limit
+			got, err := rules.BaseNames(query)
+			switch {
+			case limit < 0:
+				expect(t, fmt.Sprint(err), "namecase: MaxCombinations is negative")
+			case limit < len(all):
+				expect[error](t, err, &TooManyCombinations{limit})
+			default:
+				expect(t, err, nil)
+				expect(t, got, all)
+			}
+		}
+	}
 }
 
 func TestMistakeInRules(t *testing.T) {
