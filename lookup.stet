@@ -9,6 +9,9 @@ import ./rules { Rule }
 import ./spelling
 import ./verdicts { Reason }
 
+// Unlike a Size, this can be the largest Int, which callers pass for no limit.
+pub type Limit = Int where it >= 0
+
 pub data Query {
   form: Text,
   part: Part,
@@ -20,7 +23,7 @@ pub data Query {
   on_file: List<Name> = [],
   // The bases of a hyphenated form's words multiply, so a short form could have billions. This is
   // the most that are tried for one gender and case.
-  max_combinations: Size,
+  max_combinations: Limit,
 }
 
 pub data BaseName { name: Name, role: Role, reasons: List<Reason> }

@@ -106,6 +106,10 @@ func (r *Rules) InflectFull(name FullName, gender Gender, inCase Case) (FullInfl
 
 // BaseNames lists the names that inflect to exactly the query's form, by gender, case and text.
 func (r *Rules) BaseNames(query Query) ([]BaseName, error) {
+	if query.MaxCombinations < 0 {
+		return nil, errors.New("namecase: MaxCombinations is negative")
+	}
+
 	var answer []BaseName
 	result := newInC[C.namecase_BaseNameListOrTooManyCombinations]()
 	defer C.free(unsafe.Pointer(result))

@@ -147,7 +147,7 @@ type Query struct {
 	OnFile []Name
 
 	// The bases of a hyphenated form's words multiply, so a short form could have billions. This is
-	// the most that are tried for one gender and case.
+	// the most that are tried for one gender and case. It can't be negative.
 	MaxCombinations int
 }
 
