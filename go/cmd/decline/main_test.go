@@ -1,6 +1,7 @@
 package main
 
 import (
+	"errors"
 	"strings"
 	"testing"
 )
@@ -37,6 +38,24 @@ func TestRun(t *testing.T) {
 		code := run(strings.Fields("testdata/small.rules "+test.args), &out, &log)
 		if code != test.code || out.String() != test.out || log.String() != test.log {
 			t.Errorf("%s\nexited with %d, printed\n%sand logged\n%s", test.args, code, &out, &log)
+		}
+	}
+}
+
+type fullDisk struct{}
+
+func (fullDisk) Write([]byte) (int, error) { return 0, errors.New("the disk is full") }
+
+func TestOutputThatsLostIsAFailure(t *testing.T) {
+	for _, args := range []string{
+		"inflect -gender feminine -case dative -given Ольга",
+		"inflect -gender feminine -case genitive -surname Висока",
+		"bases -part given -form Ольгою",
+	} {
+		var log strings.Builder
+		code := run(strings.Fields("testdata/small.rules "+args), fullDisk{}, &log)
+		if code != 1 || log.String() != "the disk is full\n" {
+			t.Errorf("%s\nexited with %d, and logged\n%s", args, code, &log)
 		}
 	}
 }
