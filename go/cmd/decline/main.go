@@ -3,6 +3,7 @@
 package main
 
 import (
+	"bufio"
 	"errors"
 	"flag"
 	"fmt"
@@ -19,7 +20,11 @@ const usage = `usage: decline RULES inflect -gender G -case C [-surname S] [-giv
 func main() { os.Exit(run(os.Args[1:], os.Stdout, os.Stderr)) }
 
 func run(args []string, out, log io.Writer) int {
-	err := dispatch(args, out)
+	buffered := bufio.NewWriter(out) // It remembers a write that failed.
+	err := dispatch(args, buffered)
+	if lost := buffered.Flush(); lost != nil {
+		err = lost
+	}
 	if err == nil {
 		return 0
 	}
