@@ -3,7 +3,17 @@
 ## Open questions
 - **Is every word of a hyphenated name inflected?** The spec doesn't say. Each is, as in
   Нечуя-Левицького. A name whose first word stays as it is, such as Кара-Мурза, needs an exception
-  for the whole name, and is inflected wrongly until it has one.
+  for the whole name, and is inflected wrongly until it has one. That exception doesn't count
+  inside a longer name, so Кара-Мурза-Петренко needs its own.
+- **Should a form that's recorded for one case affect the others?** It doesn't. With the genitive of
+  Кравець recorded as Кравеця, the accusative is still Кравця, with no review. A recorded nominative
+  isn't inflected either. The alternative is a review whenever a record shows that the rules are
+  wrong for this name.
+- **Should a nominative be checked for stray characters?** It isn't, so that names in other scripts
+  pass. So do a Latin o in Шевченко, a line break or a NUL inside a name, and a lone "-".
+- **May a word begin or end with an apostrophe?** It may, and the apostrophe is matched like a
+  letter. So a woman's surname that arrives in quotes, as 'Лісова', misses its ending, and the sample
+  rules leave it unchanged. The alternative is a review, unless the name has an exception.
 - **What if a person has two different recorded forms for one case?** Neither can win, so the name
   goes to review. So does a recorded form that's blank. The rules are never used in their place.
 - **How exact is "exactly the form given"?** Byte for byte. So the rules find no base for a form
@@ -11,6 +21,9 @@
 - **Does a name on file stand for the same name in other capitals, or with another apostrophe?** No,
   since its recorded forms are exact too. With Кравець on file as Кравеця, a lookup of КРАВЦЯ still
   suggests КРАВЕЦЬ, until that's on file as well.
+- **Should a lookup limit the length of a form?** It doesn't, and every base has a reason for every
+  word. A made-up form of 7 KB with a thousand hyphens takes 400 MB, so a caller that looks up text
+  from the public has to limit its length.
 
 ## Rules that must always hold
 1. If I have had a form of my name recorded, that's the form I get, exactly as it was recorded.
@@ -25,11 +38,14 @@
 - Spaces around a name are dropped, and it's put in Unicode's NFC. A recorded form is never tidied.
 - A name or a recorded form is blank if it has only spaces and invisible characters, such as a
   zero-width space, a soft hyphen, a NUL, or any other control or formatting character.
-- Rules ignore capitals, and treat ', ’ and ʼ as one. A form keeps the name's own capitals and
-  apostrophes. New letters are capitals if the word has no small letters, and a new apostrophe is
-  the one in the rule file.
-- A name goes to review if it has anything but Ukrainian letters, apostrophes and plain hyphens, such
-  as a Latin letter, a stress mark, a dot or a space inside it. A recorded form still settles it.
+- Rules ignore capitals, and treat ', ’ and ʼ as one. A word keeps its own capitals and apostrophes
+  up to the first letter that changes, and the rest is new. New letters are capitals if the word has
+  no small letters, and a new apostrophe is the one in the rule file. So two rules that add different
+  apostrophes disagree.
+- Outside the nominative, a name goes to review if it has anything but Ukrainian letters, apostrophes
+  and plain hyphens, such as a Latin letter, a stress mark, a dot or a space inside it. A recorded
+  form still settles it.
+- The message for a disagreement names two of the forms. The reasons have them all.
 - A word of fewer than two letters, or one whose rule would leave no stem, goes to review unless it
   has an exception.
 - An exception for a whole hyphenated name beats the rules for its words. If it gives a class, only
@@ -46,4 +62,4 @@
 - A lookup judges a name on file by its recorded forms, and doesn't also suggest the same text
   without them. Texts are compared without the spaces around them, and in NFC.
 - A lookup fails if a hyphenated form's words have more combinations of bases than the caller allows
-  (1,000 by default in Go). It never returns part of the list.
+  (1,000 by default in Go). It never returns part of the list. A negative limit is refused.

@@ -35,7 +35,8 @@ go/cmd/decline is a small caller:
 
 ## From Go
 
-Add `require namecase v0.0.0` and `replace namecase => PATH/go` to your go.mod.
+Add `require namecase v0.0.0` and `replace namecase => PATH/go` to your go.mod. `go mod vendor`
+doesn't copy the C files in go/lib, so a build that uses vendor/ needs those copied in too.
 
 ```go
 rules, err := namecase.Compile(source) // The rule file's contents. A mistake is a *RuleError.
@@ -116,14 +117,15 @@ is accepted, and that a mistake is refused with its line.
 - A full name is settled exactly when it has a part and all its parts are settled. It's then their
   forms, in order, with spaces between them.
 
-What counts as blank, stray or too short is only tested, and so are tidying, capitals, apostrophes,
-splitting at hyphens and the wording of the reasoning. The alphabet is tested against every character
-in Unicode.
+What counts as blank, stray or too short is only tested. So are tidying, splitting at hyphens, the
+wording of the reasoning, and writing a rule's form with the name's capitals and apostrophes. The
+alphabet and what's blank are tested against all of Unicode.
 
 **Looking up**
 - Every suggested base inflects back to exactly the form given. That's because each is checked on
   every call, and dropped if it doesn't.
-- A name on file is only suggested with its recorded forms, and no other base has any.
+- A name on file is only suggested with its recorded forms, and no other base has any. The same name
+  in other capitals, or with another apostrophe, counts as another name.
 - A lookup tries all the genders and cases that the query allows, and no others. In each, these are
   listed if they inflect back: every name on file, the form itself as a nominative, and every word
   that one rule turns into the form, written with the form's capitals and apostrophes. The last two
@@ -140,8 +142,8 @@ tests/model.tests compares inflection and lookup with a plain model, on generate
 part, gender and case, and in mixed capitals. namecase.tests has real declensions.
 
 Nothing is proved about the Go package or the command. test/hosts.sh runs their tests, which include
-calls from many goroutines. That no call panics isn't proved either, and Go would get a panic as an
-error.
+calls from many goroutines, and every kind of call while Go's garbage collector runs. That no call
+panics isn't proved either, and Go would get a panic as an error.
 
 On one core, a full name takes about 5 µs. A file of 100,000 spelled-out exceptions takes about half
 a gigabyte once it's compiled.
