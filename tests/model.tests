@@ -3,7 +3,7 @@
 
 import ../compiler
 import ../grammar { Case, Gender, Part, Role }
-import ../inflection { Name, inflect }
+import ../inflection { Name, RecordedForm, inflect }
 import ../lookup { Query, base_names }
 
 table Letter | text: Str {
@@ -101,29 +101,36 @@ fn rule_file(lines: [Line]) -> Text {
 
 // The form of a name in small letters, or none if it needs review.
 fn model(lines: [Line], name: Str, role: Role) -> Text? {
-  if role.case == :nominative { return name }
+  if offers(lines, name, role) is [form] { form } else { none }
+}
+
+// The different forms that the best rules give.
+fn offers(lines: [Line], name: Str, role: Role) -> List<Text> {
+  if role.case == :nominative { return [name] }
   own = lines.filter(line => {
     line.parts.has(role.part) and line.genders.has(role.gender) and line.gives(role.case)
   })
 
   exceptions = own.filter(line => line.shape != :ending and line.pattern() == name)
-  if not exceptions.is_empty() { return common_form(exceptions, name, role.case) }
+  if not exceptions.is_empty() { return forms_by(exceptions, name, role.case) }
 
-  if name.has('-') {
-    var forms = List<Text>()
-    for word in name.split('-') { forms.push(try model(lines, word, role)) }
-    return forms.join("-")
+  if name.cut('-') is (word, some(rest)) {
+    var forms = offers(lines, word, role)
+    for next in rest.split('-') {
+      forms = forms.flat_map(start => offers(lines, next, role).map(end => "{start}-{end}"))
+    }
+
+    return forms
   }
 
   endings = own.filter(line => line.shape == :ending and name.ends_with(line.pattern()))
-  longest = try endings.map(line => line.pattern().size).max()
-  if name.char_count() < 2 { return none }
-  common_form(endings.filter(line => line.pattern().size == longest), name, role.case)
+  longest = endings.map(line => line.pattern().size).max() else return []
+  if name.char_count() < 2 { return [] }
+  forms_by(endings.filter(line => line.pattern().size == longest), name, role.case)
 }
 
-fn common_form(lines: [Line], word: Str, case: Case) -> Text? {
-  forms = Set.of(lines.map(line => line.form(word, case))).keys()
-  if forms is [form] { form } else { none }
+fn forms_by(lines: [Line], word: Str, case: Case) -> List<Text> {
+  Set.of(lines.map(line => line.form(word, case))).keys()
 }
 
 // Every word of up to three letters, alone and on either side of a hyphen, and a few of three
@@ -148,7 +155,7 @@ type Style = [Bool; 8]
 fn styled(text: Str, style: Style) -> Text {
   var written = ""
   for at, letter in text.char_list() {
-    written.add(if style[at] { capitals("{letter}") } else { "{letter}" })
+    written.add(if style[at % style.size] { capitals("{letter}") } else { "{letter}" })
   }
 
   written
@@ -170,6 +177,53 @@ test "a name gets the model's form, in any capitals and any order of lines" (
       expect mixed is :settled(written) and small(written) == form
     } else {
       expect verdict is :review(_) and in_capitals is :review(_) and mixed is :review(_)
+    }
+  }
+}
+
+// A record is one of the forms on offer, or is near one.
+type Variation = as_offered | longer | another_word | first_word | the_name | blank
+
+type Record { case: Case, choice: u8, variation: Variation, style: Style }
+type Records = List<Record> where 1 <= it.size <= 3
+
+fn Record.small_form(self, name: Str, offered: [Text]) -> Text {
+  form = if offered.is_empty() { name } else { offered[Int(@choice) % offered.size][..] }
+  match @variation {
+    :as_offered => form
+    :longer => "{form}а"
+    :another_word => "{form}-ка"
+    :first_word => form.cut('-').0
+    :the_name => name
+    :blank => ""
+  }
+}
+
+test "a case with no record is held up exactly if another's record isn't on offer" (
+  lines: Lines,
+  role: Role,
+  records: Records,
+) {
+  book = compiler.compile(rule_file(lines))
+  for text in small_names() {
+    var recorded = List<RecordedForm>(), departing = List<RecordedForm>()
+    for record in records.filter(each => each.case != role.case) {
+      offered = offers(lines, text, Role { ..role, case: record.case })
+      form = record.small_form(text, offered)
+      own = RecordedForm { case: record.case, form: " {styled(form, record.style)}" }
+      recorded.push(own)
+      if form != "" and not offered.is_empty() and not offered.has(form) { departing.push(own) }
+    }
+
+    without = inflect(book, Name { text }, role)
+    found = inflect(book, Name { text, recorded }, role)
+    if role.case != :nominative and without.verdict is :settled(_) and departing is [first, ..] {
+      expect found.verdict is :review(review)
+        and review.doubt.name == "departing_record"
+        and review.message.contains("{first.case} {first.form} ")
+      expect found.reasons == without.reasons
+    } else {
+      expect found == without
     }
   }
 }
