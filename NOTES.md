@@ -5,10 +5,9 @@
   Нечуя-Левицького. A name whose first word stays as it is, such as Кара-Мурза, needs an exception
   for the whole name, and is inflected wrongly until it has one. That exception doesn't count
   inside a longer name, so Кара-Мурза-Петренко needs its own.
-- **Should a form that's recorded for one case affect the others?** It doesn't. With the genitive of
-  Кравець recorded as Кравеця, the accusative is still Кравця, with no review. A recorded nominative
-  isn't inflected either. The alternative is a review whenever a record shows that the rules are
-  wrong for this name.
+- **Do the rules offer a form for a word that they won't inflect?** No. A word that's too short has no
+  choices, even if an ending matches it, so a record for that case never departs. It only matters
+  where the same word is settled in another case, as by an exception with a `_`.
 - **Should a nominative be checked for stray characters?** It isn't, so that names in other scripts
   pass. So do a Latin o in Шевченко, a line break or a NUL inside a name, and a lone "-".
 - **May a word begin or end with an apostrophe?** It may, and the apostrophe is matched like a
@@ -32,6 +31,9 @@
 4. My full name is never given out with a part that was dropped or is still in doubt.
 5. Every base name that's suggested inflects back to exactly the form that was given.
 6. A rule file with a mistake in it is refused, with the line. No rule is silently dropped.
+7. If a form that I had recorded shows that the rules get my name wrong, they inflect it into no
+   other case.
+8. A record that agrees with the rules never holds up another case.
 
 ## Other rules
 - The nominative is the name itself, in any script, unless a nominative has been recorded.
@@ -45,6 +47,8 @@
 - Outside the nominative, a name goes to review if it has anything but Ukrainian letters, apostrophes
   and plain hyphens, such as a Latin letter, a stress mark, a dot or a space inside it. A recorded
   form still settles it.
+- The review for a record that departs names the first such record, in the order given, and its
+  case. A name that would go to review without that record keeps its own doubt.
 - The message for a disagreement names two of the forms. The reasons have them all.
 - A word of fewer than two letters, or one whose rule would leave no stem, goes to review unless it
   has an exception.

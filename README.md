@@ -69,6 +69,18 @@ default:
 and case if you know them. It goes by the rules and not by a dictionary, so it lists names that
 nobody has too. To have it honor recorded forms, pass those names in `Query.OnFile`.
 
+## Recorded forms
+
+A recorded form *departs* if the rules offer at least one form for its case, and it's none of them.
+They offer what any of the best rules gives, in any combination for the words of a hyphenated name,
+and in the nominative they offer the name itself. Forms are compared without the spaces around them,
+in NFC, and ignoring capitals and the kind of apostrophe. A blank record never departs.
+
+If one of a part's records departs, each of its cases that has no record goes to review, except the
+nominative. The doubt is `DepartingRecord`, and the reasons show what the rules would have given. So
+with the genitive of Кіт recorded as Кота, the dative isn't Кіту, and waits for a record of its own.
+**A harmless variant causes reviews too,** such as the dative Шевченкові where the rules give Шевченку.
+
 ## Rule files
 
 A rule file is UTF-8, with one statement on each line. `#` begins a comment. Define a stem change or
@@ -113,13 +125,15 @@ is accepted, and that a mistake is refused with its line.
   one. The best are its exceptions, or else those with the longest matching ending. If they agree,
   the word is settled. But it goes to review if it's too short, or the name has a stray character
   anywhere. A hyphenated name counts as one word if it has an exception of its own.
+- A case with no record that the rules would settle goes to review exactly when one of the part's
+  records departs, and it keeps the rules' reasons. The nominative is never held up that way.
 - A rule replaces only its ending, and the end of the stem by the longest pair that fits.
 - A full name is settled exactly when it has a part and all its parts are settled. It's then their
   forms, in order, with spaces between them.
 
-What counts as blank, stray or too short is only tested. So are tidying, splitting at hyphens, the
-wording of the reasoning, and writing a rule's form with the name's capitals and apostrophes. The
-alphabet and what's blank are tested against all of Unicode.
+Which records depart is only tested. So are what counts as blank, stray or too short, tidying,
+splitting at hyphens, the wording of the reasoning, and writing a rule's form with the name's capitals
+and apostrophes. The alphabet and what's blank are tested against all of Unicode.
 
 **Looking up**
 - Every suggested base inflects back to exactly the form given. That's because each is checked on
@@ -139,7 +153,8 @@ limit on combinations.
 ## How the rest is tested
 
 tests/model.tests compares inflection and lookup with a plain model, on generated rule files, for any
-part, gender and case, and in mixed capitals. namecase.tests has real declensions.
+part, gender and case, in mixed capitals, and with generated records. namecase.tests has real
+declensions.
 
 Nothing is proved about the Go package or the command. test/hosts.sh runs their tests, which include
 calls from many goroutines, and every kind of call while Go's garbage collector runs. That no call

@@ -5,7 +5,7 @@ import ./grammar { Case, Role }
 import ./rulebook { Rulebook }
 import ./rules { Rule, RuleSet }
 import ./spelling
-import ./verdicts { Inflection, Reason }
+import ./verdicts { Inflection, Reason, Review }
 
 // How a person has had their own name written in one case.
 pub data RecordedForm { case: Case, form: Text }
@@ -32,11 +32,20 @@ export fn inflect(book: Rulebook, name: Name, role: Role) -> Inflection {
     }
   }
 
-  // With no recorded form, the rules for this part, gender and case decide.
+  // With no recorded form, the rules for this part, gender and case decide. But they settle nothing
+  // if a record for another case shows that they get the name wrong.
   claim if role.case != :nominative
       and not is_blank(name.text)
       and every own in name.recorded { own.case != role.case } {
-    result == by_rules(book.rules_for(role), spelling.tidy(name.text))
+    ruled = by_rules(book.rules_for(role), spelling.tidy(name.text))
+    if ruled.verdict is :settled(_)
+        and any own in name.recorded { departs(own, name.text, book, role) } {
+      result.verdict is :review(review)
+        and review.doubt == :departing_record
+        and result.reasons == ruled.reasons
+    } else {
+      result == ruled
+    }
   }
 
   // In the nominative it's the name itself, and a blank name has no form in any case.
@@ -54,7 +63,15 @@ export fn inflect(book: Rulebook, name: Name, role: Role) -> Inflection {
 
   letters = spelling.tidy(name.text)
   if role.case == :nominative { return unchanged(spelling.text_of(letters)) }
-  by_rules(book.rules_for(role), letters)
+
+  answer = by_rules(book.rules_for(role), letters)
+  if answer.verdict is :review(_) { return answer }
+  departing =
+    name.recorded.first_where(own => departs(own, name.text, book, role)) else return answer
+
+  text = spelling.text_of(letters)
+  message = "the recorded {departing.case} {departing.form} departs from the rules for {text}"
+  Inflection { ..answer, verdict: :review(Review { doubt: :departing_record, message }) }
 }
 
 spec fn is_undisputed(own: RecordedForm, recorded: [RecordedForm]) -> Bool {
@@ -87,6 +104,35 @@ fn by_record(name: Str, recorded: [RecordedForm]) -> Inflection {
   verdicts.agree(name, recorded.map(own => {
     Reason { source: :recorded, word: name, form: own.form, line: none, explanation }
   }))
+}
+
+// Whether the rules offer `name` some form in the record's case, and the record is none of them.
+// `role` gives the part and the gender.
+fn departs(own: RecordedForm, name: Str, book: Rulebook, role: Role) -> Bool {
+  if is_blank(own.form) { return false }
+  form = spelling.likeness(own.form)
+  if own.case == :nominative { return form != spelling.likeness(name) }
+
+  rules = book.rules_for(Role { ..role, case: own.case })
+  letters = spelling.tidy(name)
+  if rules.has_exception(spelling.key_of(letters)) {
+    return not offers(by_best_rules(rules, letters), form)
+  }
+
+  // The combinations multiply, so each word is compared by itself.
+  choices = by_words(rules, letters)
+  if choices.any(word => word.reasons.is_empty()) { return false }
+  words = spelling.words_of(form)
+  if words.size != choices.size { return true }
+  for at, word in words {
+    if not offers(choices[at], word) { return true }
+  }
+
+  false
+}
+
+fn offers(choices: Inflection, likeness: [Char]) -> Bool {
+  choices.reasons.any(reason => spelling.likeness(reason.form) == likeness)
 }
 
 fn unchanged(name: Str) -> Inflection {

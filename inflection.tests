@@ -72,7 +72,8 @@ fn with_datives(text: Str, forms: [Str], case: Case) -> Text {
 
 test with_datives {
   "Сорока", ["Сорокі"], :dative               => "Сорокі"
-  "Сорока", ["Сорокі"], :locative             => "Сороці"
+  "Сорока", ["Сорокі"], :locative             => "departing_record: the recorded dative Сорокі departs from the rules for Сорока"
+  "Сорока", ["Сороці"], :locative             => "Сороці"
   "Дюма", ["Дюмі", "Дюмі"], :dative           => "Дюмі"
   "Кобзар", ["Кобзареві"], :dative            => "Кобзареві"
   "van Dijk", [" van Dijku"], :dative         => " van Dijku"

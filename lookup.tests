@@ -78,8 +78,14 @@ test "a name on file is found by its recorded form, and not by the form that it 
   expect surnames("Кравця", :genitive) == "Кравець Кравцй Кравць Кравцьо"
   expect texts(Query { ..mans_surname("Кравця", :genitive), on_file: [name] })
     == "Кравцй Кравць Кравцьо"
-  expect texts(Query { ..mans_surname("Кравцю", :dative), on_file: [name] })
+}
+
+test "a name on file is found in a case that has no record, unless a record departs" {
+  query = mans_surname("Кравцю", :dative)
+  expect texts(Query { ..query, on_file: [on_file("Кравець", :genitive, "Кравця")] })
     == "Кравець Кравцй Кравць Кравцьо Кравцю"
+  expect texts(Query { ..query, on_file: [on_file("Кравець", :genitive, "Кравеця")] })
+    == "Кравцй Кравць Кравцьо Кравцю"
 }
 
 fn on_file(text: Str, case: Case, form: Str) -> Name {
@@ -106,7 +112,7 @@ test "a name on file is the same name with spaces around it, or with й as a let
 }
 
 test "two people with one name are each found by their own form" {
-  names = [on_file("Кравець", :genitive, "Кравеця"), on_file("Кравець", :dative, "Кравецю")]
+  names = [on_file("Кравець", :genitive, "Кравеця"), on_file("Кравець", :dative, "Кравцю")]
   at = each(0, 1)
   query = Query { ..mans_surname(["Кравеця", "Кравця"][at], :genitive), on_file: names }
   expect search(query).map(base => base.name).filter(name => name.text == "Кравець") == [names[at]]

@@ -31,6 +31,13 @@ fn fold(letter: Char) -> Char {
   if letter is '\'' | '\u{2bc}' { apostrophe } else { unicode.lower_char(letter) }
 }
 
+// Two texts are alike if this is the same for both. It leaves out the spaces around them, their
+// capitals and their kind of apostrophe. A text can be in any script, so it goes by way of the
+// capital, which two small letters may share, as σ and ς do.
+pub fn likeness(text: Str) -> List<Char> {
+  tidy(text).map(letter => fold(unicode.upper_char(letter)))
+}
+
 pub fn is_letter(character: Char) -> Bool { alphabet.has(fold(character)) }
 
 // Returns the first character that isn't a Ukrainian letter, an apostrophe or a hyphen. A Latin

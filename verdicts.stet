@@ -7,7 +7,7 @@ pub type Source = recorded | nominative | exception | ending
 pub data Reason { source: Source, word: Text, form: Text, line: Int?, explanation: Text }
 
 // Why a person has to look at a name.
-pub type Doubt = disagreement | no_rule | stray_character | too_short | blank
+pub type Doubt = disagreement | no_rule | stray_character | too_short | blank | departing_record
 
 pub data Review { doubt: Doubt, message: Text }
 pub type Verdict = settled(Text) | review(Review)

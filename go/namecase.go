@@ -196,11 +196,12 @@ var sources = [...]Source{
 }
 
 var doubts = [...]Doubt{
-	C.namecase_Doubt_disagreement:    Disagreement,
-	C.namecase_Doubt_no_rule:         NoRule,
-	C.namecase_Doubt_stray_character: StrayCharacter,
-	C.namecase_Doubt_too_short:       TooShort,
-	C.namecase_Doubt_blank:           Blank,
+	C.namecase_Doubt_disagreement:     Disagreement,
+	C.namecase_Doubt_no_rule:          NoRule,
+	C.namecase_Doubt_stray_character:  StrayCharacter,
+	C.namecase_Doubt_too_short:        TooShort,
+	C.namecase_Doubt_blank:            Blank,
+	C.namecase_Doubt_departing_record: DepartingRecord,
 }
 
 // The library counts from 0. Go's zero becomes 255, which it rejects like any other bad tag.

@@ -92,6 +92,15 @@ func TestEveryDoubt(t *testing.T) {
 	}
 }
 
+func TestARecordThatDeparts(t *testing.T) {
+	name := FullName{Surname: Name{"Кіт", []RecordedForm{{Genitive, "Кота"}}}, Given: Name{Text: "Іван"}}
+	got, err := sample(t).InflectFull(name, Masculine, Dative)
+	expect[error](t, err, &Review{DepartingRecord, "the recorded genitive Кота departs from the rules for Кіт"})
+	expect(t, got.Form, "")
+	expect(t, got.Surname.Reasons[0].Form, "Кіту")
+	expect(t, got.Given.Form, "Іванові")
+}
+
 func TestFullNameInDoubtHasOnlyItsParts(t *testing.T) {
 	name := FullName{Surname: Name{Text: "Литвин"}, Given: Name{Text: "Ігор"}}
 	got, err := sample(t).InflectFull(name, Masculine, Instrumental)
@@ -124,10 +133,12 @@ func TestOnlyAZeroPartIsLeftOut(t *testing.T) {
 func TestEveryNameOnFileInEveryRole(t *testing.T) {
 	rules := sample(t)
 	for inCase := Nominative; inCase <= Vocative; inCase++ {
-		// Дюма never changes by the rules, so its record has to take away just this case.
+		// Дюма never changes by the rules, so a record that agrees takes away no case. One that departs
+		// takes away all but the nominative, and that too if it's the case that's recorded.
+		agreeing := Name{"Дюма", []RecordedForm{{inCase, "Дюма"}}}
 		overruled := Name{"Дюма", []RecordedForm{{inCase, "Дюмі"}}}
 		namesake := Name{"Dumas", []RecordedForm{{inCase, "Дюма"}}}
-		found, err := rules.BaseNames(Query{Form: "Дюма", Part: Surname, OnFile: []Name{namesake, overruled}})
+		found, err := rules.BaseNames(Query{Form: "Дюма", Part: Surname, OnFile: []Name{namesake, overruled, agreeing}})
 		expect(t, err, nil)
 
 		var got, want []BaseName
@@ -138,11 +149,12 @@ func TestEveryNameOnFileInEveryRole(t *testing.T) {
 		}
 		for _, gender := range []Gender{Masculine, Feminine} {
 			for each := Nominative; each <= Vocative; each++ {
-				name := overruled
 				if each == inCase {
-					name = namesake
+					want = append(want, BaseName{Name: namesake, Gender: gender, Case: each})
+				} else if each == Nominative {
+					want = append(want, BaseName{Name: overruled, Gender: gender, Case: each})
 				}
-				want = append(want, BaseName{Name: name, Gender: gender, Case: each})
+				want = append(want, BaseName{Name: agreeing, Gender: gender, Case: each})
 			}
 		}
 		expect(t, got, want)

@@ -110,11 +110,12 @@ type FullInflection struct {
 type Doubt string
 
 const (
-	Disagreement   Doubt = "disagreement"    // Equally good rules, or recorded forms, differ.
-	NoRule         Doubt = "no_rule"         // No exception or ending fits.
-	StrayCharacter Doubt = "stray_character" // Such as a Latin letter, a dot or a space.
-	TooShort       Doubt = "too_short"       // A word is one letter, or is all ending.
-	Blank          Doubt = "blank"           // The name or its recorded form is empty.
+	Disagreement    Doubt = "disagreement"     // Equally good rules, or recorded forms, differ.
+	NoRule          Doubt = "no_rule"          // No exception or ending fits.
+	StrayCharacter  Doubt = "stray_character"  // Such as a Latin letter, a dot or a space.
+	TooShort        Doubt = "too_short"        // A word is one letter, or is all ending.
+	Blank           Doubt = "blank"            // The name or its recorded form is empty.
+	DepartingRecord Doubt = "departing_record" // Another case's recorded form isn't one that the rules give.
 )
 
 // A Review is the error for a name that the library can't settle.

@@ -219,7 +219,7 @@ test "a case with no record is held up exactly if another's record isn't on offe
     found = inflect(book, Name { text, recorded }, role)
     if role.case != :nominative and without.verdict is :settled(_) and departing is [first, ..] {
       expect found.verdict is :review(review)
-        and review.doubt.name == "departing_record"
+        and review.doubt == :departing_record
         and review.message.contains("{first.case} {first.form} ")
       expect found.reasons == without.reasons
     } else {
