@@ -1,0 +1,50 @@
+// Names that arrive with something in them that doesn't belong there.
+
+import ../compiler
+import ../grammar { Case, Gender, Role }
+import ../inflection { Name, RecordedForm, inflect }
+
+const sample: [u8] = embed "../rules/sample.rules"
+
+const exceptions = """
+  exception surname feminine Канту': fixed
+  exception surname feminine 'Ара-Ту': fixed
+  exception surname feminine Лі': Лі' _ _ _ _ _
+  """
+
+fn outcome(name: Name, gender: Gender, case: Case) -> Text {
+  book = compiler.compile(concat([sample, exceptions])) catch e { panic("{e.message}") }
+  match inflect(book, name, Role { part: :surname, gender, case }).verdict {
+    :settled(form) => form
+    :review(review) => "{review.doubt}: {review.message}"
+  }
+}
+
+fn surname(text: Str, gender: Gender, case: Case) -> Text { outcome(Name { text }, gender, case) }
+
+test surname {
+  "'Лісова'", :feminine, :dative           => "stray_character: 'Лісова' begins or ends with an apostrophe"
+  "Лісова’", :feminine, :dative            => "stray_character: Лісова’ begins or ends with an apostrophe"
+  "Біла-\u{2bc}Лісова", :feminine, :dative => "stray_character: \u{2bc}Лісова begins or ends with an apostrophe"
+  "Кравець'", :masculine, :dative          => "stray_character: Кравець' begins or ends with an apostrophe"
+  "Д'Артаньян", :masculine, :dative        => "Д'Артаньяну"
+  "'Лісова'", :feminine, :nominative       => "'Лісова'"
+  "'Л'", :feminine, :dative                => "too_short: \"'Л'\" is too short to inflect"
+}
+
+// An exception allows the apostrophe, but only in the word or the name, and the case, that it
+// covers.
+test surname {
+  "Канту'", :feminine, :dative         => "Канту'"
+  "Канту’-Лісова", :feminine, :dative  => "Канту’-Лісовій"
+  "Канту'-Лісова'", :feminine, :dative => "stray_character: Лісова' begins or ends with an apostrophe"
+  "'Ара-Ту'", :feminine, :dative       => "'Ара-Ту'"
+  "'Ара-Ту'-Біла", :feminine, :dative  => "stray_character: 'Ара begins or ends with an apostrophe"
+  "Лі'", :feminine, :genitive          => "Лі'"
+  "Лі'", :feminine, :dative            => "stray_character: Лі' begins or ends with an apostrophe"
+}
+
+test "a recorded form settles a name in quotes, exactly as it's recorded" {
+  name = Name { text: "'Лісова'", recorded: [RecordedForm { case: :dative, form: "'Лісовій'" }] }
+  expect outcome(name, :feminine, :dative) == "'Лісовій'"
+}
