@@ -150,6 +150,13 @@ fn by_rules(rules: RuleSet, name: [Char]) -> Inflection {
     result.verdict == verdicts.join(by_words(rules, name), "-")
   }
 
+  // No ending is trusted in a word that may be in quotes.
+  claim if result.verdict is :settled(_) and not rules.has_exception(spelling.key_of(name)) {
+    every word in spelling.words_of(name) {
+      if spelling.has_outer_apostrophe(word) { rules.has_exception(spelling.key_of(word)) }
+    }
+  }
+
   if spelling.stray_character(name) is some(stray) {
     message = "{spelling.describe(stray)} in {spelling.text_of(name)} isn't a Ukrainian letter"
     return Inflection.in_doubt(:stray_character, message)

@@ -27,8 +27,14 @@ pub fn key_of(letters: [Char]) -> List<Char> {
 pub spec fn folded(letters: [Char]) -> [Char] { letters.map(letter => fold(letter)) }
 
 // All three apostrophes are in everyday use.
+fn is_apostrophe(character: Char) -> Bool { character is '\'' | '’' | '\u{2bc}' }
+
 fn fold(letter: Char) -> Char {
-  if letter is '\'' | '\u{2bc}' { apostrophe } else { unicode.lower_char(letter) }
+  if is_apostrophe(letter) { apostrophe } else { unicode.lower_char(letter) }
+}
+
+pub fn has_outer_apostrophe(word: [Char]) -> Bool {
+  not word.is_empty() and (is_apostrophe(word[0]) or is_apostrophe(word[word.size - 1]))
 }
 
 // Two texts are alike if this is the same for both. It leaves out the spaces around them, their
