@@ -5,14 +5,11 @@
   Нечуя-Левицького. A name whose first word stays as it is, such as Кара-Мурза, needs an exception
   for the whole name, and is inflected wrongly until it has one. That exception doesn't count
   inside a longer name, so Кара-Мурза-Петренко needs its own.
-- **Do the rules offer a form for a word that they won't inflect?** No. A word that's too short has no
-  choices, even if an ending matches it, so a record for that case never departs. It only matters
-  where the same word is settled in another case, as by an exception with a `_`.
+- **Do the rules offer a form for a word that they won't inflect?** No. A word that's too short or has
+  a stray apostrophe has no choices, even if an ending matches it, so a record for that case never
+  departs. It only matters where the word is settled in another case, as by an exception with a `_`.
 - **Should a nominative be checked for stray characters?** It isn't, so that names in other scripts
   pass. So do a Latin o in Шевченко, a line break or a NUL inside a name, and a lone "-".
-- **May a word begin or end with an apostrophe?** It may, and the apostrophe is matched like a
-  letter. So a woman's surname that arrives in quotes, as 'Лісова', misses its ending, and the sample
-  rules leave it unchanged. The alternative is a review, unless the name has an exception.
 - **What if a person has two different recorded forms for one case?** Neither can win, so the name
   goes to review. So does a recorded form that's blank. The rules are never used in their place.
 - **How exact is "exactly the form given"?** Byte for byte. So the rules find no base for a form
@@ -47,6 +44,9 @@
 - Outside the nominative, a name goes to review if it has anything but Ukrainian letters, apostrophes
   and plain hyphens, such as a Latin letter, a stress mark, a dot or a space inside it. A recorded
   form still settles it.
+- Outside the nominative, an apostrophe at either end of a word is a stray character too, unless an
+  exception covers that word, or the whole name, in that case. A word that's too short keeps that
+  doubt. If several words are in doubt, the review is the first one's.
 - The review for a record that departs names the first such record, in the order given, and its
   case. A name that would go to review without that record keeps its own doubt.
 - The message for a disagreement names two of the forms. The reasons have them all.

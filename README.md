@@ -123,8 +123,9 @@ is accepted, and that a mistake is refused with its line.
 - Otherwise a blank name goes to review, and the nominative is the name itself, tidied.
 - In the other cases, a word only gets a form that all of its best rules give, and there has to be
   one. The best are its exceptions, or else those with the longest matching ending. If they agree,
-  the word is settled. But it goes to review if it's too short, or the name has a stray character
-  anywhere. A hyphenated name counts as one word if it has an exception of its own.
+  the word is settled. But it goes to review if it's too short, if it begins or ends with an
+  apostrophe and has no exception, or if the name has a stray character anywhere. A hyphenated name
+  counts as one word if it has an exception of its own.
 - A case with no record that the rules would settle goes to review exactly when one of the part's
   records departs, and it keeps the rules' reasons. The nominative is never held up that way.
 - A rule replaces only its ending, and the end of the stem by the longest pair that fits.

@@ -191,15 +191,18 @@ fn by_best_rules(rules: RuleSet, word: [Char]) -> Inflection {
   claim every form: Text {
     if best_rules.size > 0
         and not is_too_short(word_key, best_rules)
+        and not has_stray_apostrophe(word, best_rules)
         and every rule in best_rules { form_by(rule, word) == form } {
       result.verdict == :settled(form)
     }
   }
 
-  // A word that's too short gets no form. Any other has a reason for each of its best rules, so a
-  // reviewer sees every choice and its line.
+  // A word that's too short or has a stray apostrophe gets no form. Any other has a reason for each
+  // of its best rules, so a reviewer sees every choice and its line.
   claim if is_too_short(word_key, best_rules) {
-    result.verdict is :review(_)
+    result.verdict is :review(review) and review.doubt == :too_short
+  } else if has_stray_apostrophe(word, best_rules) {
+    result.verdict is :review(review) and review.doubt == :stray_character
   } else {
     result.reasons.size == best_rules.size and every at, rule in best_rules {
       result.reasons[at].line == rule.line and result.reasons[at].form == form_by(rule, word)
@@ -211,6 +214,10 @@ fn by_best_rules(rules: RuleSet, word: [Char]) -> Inflection {
   best = rules.best_for(key)
   if is_too_short(key, best) {
     return Inflection.in_doubt(:too_short, "\"{text}\" is too short to inflect")
+  }
+
+  if has_stray_apostrophe(word, best) {
+    return Inflection.in_doubt(:stray_character, "{text} begins or ends with an apostrophe")
   }
 
   verdicts.agree(text, best.map(rule => Reason {
@@ -227,6 +234,12 @@ fn by_best_rules(rules: RuleSet, word: [Char]) -> Inflection {
 fn is_too_short(key: [Char], best: [Rule]) -> Bool {
   if best.any(rule => rule.kind == :exception) { return false }
   key.count(each => spelling.is_letter(each)) < 2 or best.any(rule => rule.removed == key)
+}
+
+// An apostrophe at either end of a word is most likely a quotation mark, and would make the word
+// miss its exception or its ending. Only an exception can say that it's part of the name.
+fn has_stray_apostrophe(word: [Char], best: [Rule]) -> Bool {
+  spelling.has_outer_apostrophe(word) and not best.any(rule => rule.kind == :exception)
 }
 
 fn form_by(rule: Rule, word: [Char]) -> Text {

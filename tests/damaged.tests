@@ -48,3 +48,10 @@ test "a recorded form settles a name in quotes, exactly as it's recorded" {
   name = Name { text: "'Лісова'", recorded: [RecordedForm { case: :dative, form: "'Лісовій'" }] }
   expect outcome(name, :feminine, :dative) == "'Лісовій'"
 }
+
+test "each of the three apostrophes is stray at either end of any word" {
+  mark = each("'", "’", "\u{2bc}")
+  word = if each(true, false) { "{mark}Коваль" } else { "Коваль{mark}" }
+  expect surname("{each("", "Лісова-")}{word}{each("", "-Біла")}", :feminine, :vocative)
+    == "stray_character: {word} begins or ends with an apostrophe"
+}
