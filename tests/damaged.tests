@@ -55,3 +55,26 @@ test "each of the three apostrophes is stray at either end of any word" {
   expect surname("{each("", "Лісова-")}{word}{each("", "-Біла")}", :feminine, :vocative)
     == "stray_character: {word} begins or ends with an apostrophe"
 }
+
+fn nominative(text: Str) -> Text { surname(text, :masculine, :nominative) }
+
+test nominative {
+  "Шевченк\u{6f}"   => "stray_character: Шевченк\u{6f} has both Latin and Cyrillic letters"
+  "Мамед \u{6f}гли" => "stray_character: \u{6f}гли has both Latin and Cyrillic letters"
+  "Шев\nченко"      => "stray_character: U+000A in Шев\nченко is a control or formatting character"
+  "Шевченко\u{0}"   => "stray_character: U+0000 in Шевченко\u{0} is a control or formatting character"
+  "-"               => "stray_character: \"-\" has no letter"
+  "\u{2bc}"         => "stray_character: \"\u{2bc}\" has no letter"
+  "\u{0}"           => "blank: the name is blank"
+  "\tШевченко\r\n"  => "Шевченко"
+  "O'Neil"          => "O'Neil"
+  "Мамед огли"      => "Мамед огли"
+  "Smith-Шевченко"  => "Smith-Шевченко"
+  "李"              => "李"
+}
+
+test "a recorded nominative settles damaged text, exactly as it's recorded" {
+  text = each("-", "Шевченк\u{6f}", "Шев\nченко ")
+  name = Name { text, recorded: [RecordedForm { case: :nominative, form: text }] }
+  expect outcome(name, :masculine, :nominative) == text
+}
