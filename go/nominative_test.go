@@ -1,0 +1,69 @@
+package namecase
+
+import (
+	"regexp"
+	"strings"
+	"testing"
+	"unicode"
+)
+
+// These go by Go's tables, so that they share no mistake with the library's.
+var (
+	unprintable = regexp.MustCompile(`[\p{Cc}\p{Cf}\x{2028}\x{2029}]`)
+	separator   = regexp.MustCompile(`[-\p{Zs}]`)
+)
+
+func hasLetter(text string, among *unicode.RangeTable) bool {
+	return strings.ContainsFunc(text, func(each rune) bool {
+		return unicode.IsLetter(each) && each != '\u02bc' && unicode.Is(among, each)
+	})
+}
+
+func isDamaged(text string) bool {
+	text = strings.TrimSpace(text)
+	for _, word := range separator.Split(text, -1) {
+		if hasLetter(word, unicode.Latin) && hasLetter(word, unicode.Cyrillic) {
+			return true
+		}
+	}
+	return unprintable.MatchString(text) || !hasLetter(text, unicode.L)
+}
+
+func expectReviewIfDamaged(t *testing.T, rules *Rules, text string) {
+	got, err := rules.Inflect(Name{Text: text}, Patronymic, Masculine, Nominative)
+	isStray := got.Review != nil && got.Review.Doubt == StrayCharacter
+	if want := isDamaged(text); isStray != want || (err != nil) != want {
+		t.Fatalf("%+q gave %q, %v", text, got.Form, err)
+	}
+}
+
+func TestEveryCharacterInANominative(t *testing.T) {
+	rules := sample(t)
+	for each := range unicode.MaxRune + 1 {
+		if !unicode.IsGraphic(each) && !unicode.In(each, unicode.Z, unicode.Cc, unicode.Cf) {
+			continue // It's unassigned or private, so Go can't say what it is.
+		}
+		for _, around := range [][2]string{{"", "."}, {"Я", "н"}, {"J", "n"}, {"Я", "n"}} {
+			expectReviewIfDamaged(t, rules, around[0]+string(each)+around[1])
+		}
+	}
+}
+
+func TestEveryShortNominative(t *testing.T) {
+	rules := sample(t)
+	texts := []string{""}
+	for range 5 {
+		var longer []string
+		for _, text := range texts {
+			for _, each := range "яo李- '\u02bc.\n" {
+				longer = append(longer, text+string(each))
+			}
+		}
+		texts = longer
+		for _, text := range texts {
+			if strings.TrimSpace(text) != "" {
+				expectReviewIfDamaged(t, rules, text)
+			}
+		}
+	}
+}
