@@ -8,8 +8,8 @@
 - **Do the rules offer a form for a word that they won't inflect?** No. A word that's too short or has
   a stray apostrophe has no choices, even if an ending matches it, so a record for that case never
   departs. It only matters where the word is settled in another case, as by an exception with a `_`.
-- **Should a nominative be checked for stray characters?** It isn't, so that names in other scripts
-  pass. So do a Latin o in Шевченко, a line break or a NUL inside a name, and a lone "-".
+- **Which hyphens separate the words of a nominative?** Only the plain one, as in the other cases. So
+  Smith-Шевченко goes to review as one mixed word if it's written with U+2010 or a dash.
 - **What if a person has two different recorded forms for one case?** Neither can win, so the name
   goes to review. So does a recorded form that's blank. The rules are never used in their place.
 - **How exact is "exactly the form given"?** Byte for byte. So the rules find no base for a form
@@ -34,6 +34,10 @@
 
 ## Other rules
 - The nominative is the name itself, in any script, unless a nominative has been recorded.
+- A nominative that isn't blank or recorded goes to review for a stray character if, once tidied, it
+  has a control or formatting character or any line break, no letter of any script, or a word with
+  both Latin and Cyrillic letters. None of the three apostrophes is a letter. Hyphens and all of
+  Unicode's spaces separate words.
 - Spaces around a name are dropped, and it's put in Unicode's NFC. A recorded form is never tidied.
 - A name or a recorded form is blank if it has only spaces and invisible characters, such as a
   zero-width space, a soft hyphen, a NUL, or any other control or formatting character.

@@ -120,7 +120,8 @@ is accepted, and that a mistake is refused with its line.
 **Inflecting**
 - A recorded form is returned exactly as it is, whatever the rules say. If it's blank, or another
   for the same case contradicts it, the name goes to review.
-- Otherwise a blank name goes to review, and the nominative is the name itself, tidied.
+- Otherwise a blank name goes to review, and the nominative is the name itself, tidied, unless it's
+  damaged, as by a Latin o in Шевченко. Then it goes to review too.
 - In the other cases, a word only gets a form that all of its best rules give, and there has to be
   one. The best are its exceptions, or else those with the longest matching ending. If they agree,
   the word is settled. But it goes to review if it's too short, if it begins or ends with an
@@ -132,9 +133,9 @@ is accepted, and that a mistake is refused with its line.
 - A full name is settled exactly when it has a part and all its parts are settled. It's then their
   forms, in order, with spaces between them.
 
-Which records depart is only tested. So are what counts as blank, stray or too short, tidying,
-splitting at hyphens, the wording of the reasoning, and writing a rule's form with the name's capitals
-and apostrophes. The alphabet and what's blank are tested against all of Unicode.
+Which records depart is only tested. So are what counts as blank, damaged, stray or too short,
+tidying, splitting at hyphens, the wording of the reasoning, and writing a rule's form with the name's
+capitals and apostrophes. The alphabet, and what's blank or damaged, are tested against all of Unicode.
 
 **Looking up**
 - Every suggested base inflects back to exactly the form given. That's because each is checked on

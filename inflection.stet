@@ -48,12 +48,17 @@ export fn inflect(book: Rulebook, name: Name, role: Role) -> Inflection {
     }
   }
 
-  // In the nominative it's the name itself, and a blank name has no form in any case.
+  // In the nominative it's the name itself unless that's damaged, and a blank name has no form in
+  // any case.
   claim if every own in name.recorded { own.case != role.case } {
     if is_blank(name.text) {
       result.verdict is :review(_)
     } else if role.case == :nominative {
-      result.verdict == :settled(spelling.text_of(spelling.tidy(name.text)))
+      if spelling.damage(spelling.tidy(name.text)) is none {
+        result.verdict == :settled(spelling.text_of(spelling.tidy(name.text)))
+      } else {
+        result.verdict is :review(review) and review.doubt == :stray_character
+      }
     }
   }
 
@@ -62,7 +67,7 @@ export fn inflect(book: Rulebook, name: Name, role: Role) -> Inflection {
   if is_blank(name.text) { return Inflection.in_doubt(:blank, "the name is blank") }
 
   letters = spelling.tidy(name.text)
-  if role.case == :nominative { return unchanged(spelling.text_of(letters)) }
+  if role.case == :nominative { return as_nominative(letters) }
 
   answer = by_rules(book.rules_for(role), letters)
   if answer.verdict is :review(_) { return answer }
@@ -92,7 +97,7 @@ fn is_invisible(character: Char) -> Bool {
   character.is_space()
     or character == braille_blank
     or unicode.is_default_ignorable(character)
-    or unicode.category(character) is :control | :format
+    or spelling.is_control_or_format(character)
 }
 
 fn by_record(name: Str, recorded: [RecordedForm]) -> Inflection {
@@ -135,7 +140,12 @@ fn offers(choices: Inflection, likeness: [Char]) -> Bool {
   choices.reasons.any(reason => spelling.likeness(reason.form) == likeness)
 }
 
-fn unchanged(name: Str) -> Inflection {
+fn as_nominative(letters: [Char]) -> Inflection {
+  if spelling.damage(letters) is some(message) {
+    return Inflection.in_doubt(:stray_character, message)
+  }
+
+  name = spelling.text_of(letters)
   explanation = "the nominative is the name itself"
   reason = Reason { source: :nominative, word: name, form: name, line: none, explanation }
   Inflection { verdict: :settled(name), reasons: [reason] }

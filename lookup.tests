@@ -26,6 +26,7 @@ test surnames {
   "Кара-Мурзою", :instrumental  => "Кара-Мурза"
   "Петренка-Гнатюка", :genitive => "Петренк-Гнатюк Петренк-Гнатюко Петренко-Гнатюк Петренко-Гнатюко"
   "Петренко", :nominative       => "Петренко"
+  "Петренк\u{6f}", :nominative  => ""
   "Петренко", :genitive         => ""
   "Петренка ", :genitive        => ""
   "Петренка-", :genitive        => ""

@@ -60,6 +60,36 @@ spec fn may_be_in_a_name(character: Char) -> Bool {
   is_letter(character) or fold(character) == apostrophe or character == '-'
 }
 
+// Says what's wrong with a name that no script would write that way.
+pub fn damage(name: [Char]) -> Text? {
+  if name.first_where(each => is_control_or_format(each)) is some(stray) {
+    return "{describe(stray)} in {text_of(name)} is a control or formatting character"
+  }
+
+  if not name.any(each => is_any_letter(each)) { return "\"{text_of(name)}\" has no letter" }
+  for word in name.split_where(each => each == '-' or each.is_space()) {
+    if has_letter_of(word, :latin) and has_letter_of(word, :cyrillic) {
+      return "{text_of(word)} has both Latin and Cyrillic letters"
+    }
+  }
+
+  none
+}
+
+// This includes every line break.
+pub fn is_control_or_format(character: Char) -> Bool {
+  unicode.category(character) is :control | :format | :line_separator | :paragraph_separator
+}
+
+// Unicode counts one of the apostrophes as a letter.
+fn is_any_letter(character: Char) -> Bool {
+  unicode.is_letter(character) and not is_apostrophe(character)
+}
+
+fn has_letter_of(word: [Char], script: unicode.Script) -> Bool {
+  word.any(each => unicode.script(each) == script and is_any_letter(each))
+}
+
 // Shows a character along with its code, since it may be invisible or look like another.
 pub fn describe(character: Char) -> Text {
   code = "U+{Int(character).hex(4).upper_ascii()}"

@@ -20,7 +20,8 @@ func TestWhichCharactersAreBlank(t *testing.T) {
 		for _, name := range []Name{{Text: string(each)}, {"Ян", []RecordedForm{{Nominative, string(each)}}}} {
 			got, _ := rules.Inflect(name, Given, Masculine, Nominative)
 			isBlank := got.Review != nil && got.Review.Doubt == Blank
-			if isBlank != isUnseen || (got.Form == "") != isUnseen {
+			isHeld := isUnseen || (name.Recorded == nil && isDamaged(name.Text))
+			if isBlank != isUnseen || (got.Form == "") != isHeld {
 				wrong = append(wrong, each)
 				break
 			}
