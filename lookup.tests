@@ -119,6 +119,41 @@ test "two people with one name are each found by their own form" {
   expect search(query).map(base => base.name).filter(name => name.text == "Кравець") == [names[at]]
 }
 
+// The bases of a man's surname, with a * after each that has records.
+fn beside(filed: [(Str, Case, Str)], form: Str, case: Case) -> Text {
+  names = filed.map(((text, recorded_case, recorded)) => on_file(text, recorded_case, recorded))
+  found = search(Query { ..mans_surname(form, case), on_file: names })
+  found.map(base => base.name.text + "*".repeat(base.name.recorded.size)).join(" ")
+}
+
+// Other capitals, or another apostrophe, don't get around a record.
+test beside {
+  [("Кравець", :genitive, "Кравеця")], "КРАВЦЯ", :genitive     => "КРАВЦЙ КРАВЦЬ КРАВЦЬО"
+  [("Кравець", :genitive, "Кравеця")], "КРАВЦЮ", :dative       => "КРАВЦЙ КРАВЦЬ КРАВЦЬО КРАВЦЮ"
+  [("Кравець", :genitive, "Кравеця")], "Кравеця", :genitive    => "Кравеець Кравецй Кравець* Кравецьо"
+  [("Кравець", :genitive, "Кравеця")], "КРАВЕЦЯ", :genitive    => "КРАВЕЕЦЬ КРАВЕЦЙ КРАВЕЦЬО"
+  [(" КРАВЕЦЬ", :genitive, "КРАВЕЦЯ")], "Кравця", :genitive    => "Кравцй Кравць Кравцьо"
+  [("Кравець", :genitive, "")], "КРАВЦЯ", :genitive            => "КРАВЦЙ КРАВЦЬ КРАВЦЬО"
+  [("Лук'ян", :genitive, "Лук'яня")], "Лук’яна", :genitive     => "Лук’яно"
+  [("Кравець", :nominative, "Кравец")], "КРАВЕЦЬ", :nominative => ""
+  [("Παππάς", :nominative, "Паппас")], "ΠΑΠΠΆΣ", :nominative   => ""
+}
+
+// Such a base stays if any of the names on file that are like it takes the form too.
+test beside {
+  [("Литвин", :instrumental, "Литвином")], "ЛИТВИНА", :genitive               => "ЛИТВИН ЛИТВИНО"
+  [("Кравець", :genitive, "Кравця")], "КРАВЦЯ", :genitive                     => "КРАВЕЦЬ КРАВЦЙ КРАВЦЬ КРАВЦЬО"
+  [("Лук'ян", :genitive, " лук\u{2bc}яна")], "Лук’яна", :genitive             => "Лук’ян Лук’яно"
+  [("Кіт", :genitive, "Кота"), ("кіт", :genitive, "кіта")], "КІТА", :genitive => "КІТ КІТО"
+  [("Кіт", :genitive, "Кіта"), ("Кіт", :genitive, "Кота")], "КІТА", :genitive => "КІТ КІТО"
+}
+
+// But it still gives way to the very same text, and an unrelated name can't keep it.
+test beside {
+  [("Кіт", :genitive, "Кіта"), ("КІТ", :genitive, "КОТА")], "КІТА", :genitive  => "КІТО"
+  [("Кіт", :genitive, "Кота"), ("Кіто", :genitive, "Кіта")], "КІТА", :genitive => "КІТО"
+}
+
 test "too many combinations are refused, and not cut short" {
   query = mans_surname("Петренка-Гнатюка", :genitive)
   expect search(Query { ..query, max_combinations: 4 }).size == 4
