@@ -48,6 +48,13 @@ export fn base_names(book: Rulebook, query: Query) -> List<BaseName> fails TooMa
     every base in result { honors_records(base.name, query) }
   }
 
+  // Other capitals, or another apostrophe, don't get a base around those records.
+  claim if succeeds {
+    every base in result {
+      query.on_file.has(base.name) or suits_namesakes(book, base.name, base.role, query)
+    }
+  }
+
   // In every role that's asked for, these are listed if they take the form: each name on file, the
   // form itself as a nominative, and each word that a rule leads back to.
   claim if succeeds {
@@ -129,6 +136,25 @@ spec fn is_unfiled(name: Name, query: Query) -> Bool {
 
   name.recorded.is_empty()
     and every filed in query.on_file { spelling.tidy(filed.text) != spelling.tidy(name.text) }
+}
+
+// If any names on file are like this one, then one of them takes the form too.
+spec fn suits_namesakes(book: Rulebook, name: Name, role: Role, query: Query) -> Bool {
+  opaque
+
+  if any filed in query.on_file { are_alike(filed.text, name.text) } {
+    any filed in query.on_file {
+      are_alike(filed.text, name.text)
+        and inflect(book, filed, role).verdict is :settled(form)
+        and are_alike(form, query.form)
+    }
+  } else {
+    true
+  }
+}
+
+spec fn are_alike(one: Str, other: Str) -> Bool {
+  spelling.likeness(one) == spelling.likeness(other)
 }
 
 // This leaves out the combinations of a hyphenated form's words, which are only tested.
