@@ -14,9 +14,6 @@
   goes to review. So does a recorded form that's blank. The rules are never used in their place.
 - **How exact is "exactly the form given"?** Byte for byte. So the rules find no base for a form
   with spaces around it, or for Любов'ю if the rule file writes Любов’ю.
-- **Does a name on file stand for the same name in other capitals, or with another apostrophe?** No,
-  since its recorded forms are exact too. With Кравець on file as Кравеця, a lookup of КРАВЦЯ still
-  suggests КРАВЕЦЬ, until that's on file as well.
 - **Should a lookup limit the length of a form?** It doesn't, and every base has a reason for every
   word. A made-up form of 7 KB with a thousand hyphens takes 400 MB, so a caller that looks up text
   from the public has to limit its length.
@@ -31,6 +28,7 @@
 7. If a form that I had recorded shows that the rules get my name wrong, they inflect it into no
    other case.
 8. A record that agrees with the rules never holds up another case.
+9. Writing my name in capitals doesn't get a lookup around my records.
 
 ## Other rules
 - The nominative is the name itself, in any script, unless a nominative has been recorded.
@@ -69,5 +67,10 @@
   that give the same form, such as ПетренкО for Петренка, aren't listed.
 - A lookup judges a name on file by its recorded forms, and doesn't also suggest the same text
   without them. Texts are compared without the spaces around them, and in NFC.
+- A base that isn't on file is dropped if it differs from names on file only in capitals or the kind
+  of apostrophe, unless one of those takes the form too, in that gender and case. The forms are
+  compared as a record is with the rules. A name that goes to review takes no form.
+- Those comparisons ignore capitals one letter at a time, in any script. So Σ matches ς, but SS
+  doesn't match ß.
 - A lookup fails if a hyphenated form's words have more combinations of bases than the caller allows
   (1,000 by default in Go). It never returns part of the list. A negative limit is refused.

@@ -140,13 +140,17 @@ capitals and apostrophes. The alphabet, and what's blank or damaged, are tested 
 **Looking up**
 - Every suggested base inflects back to exactly the form given. That's because each is checked on
   every call, and dropped if it doesn't.
-- A name on file is only suggested with its recorded forms, and no other base has any. The same name
-  in other capitals, or with another apostrophe, counts as another name.
+- A name on file is only suggested with its recorded forms, and no other base has any.
+- A base that isn't on file, but is like names that are, is only suggested if one of those takes a
+  form like the one given, in that gender and case.
 - A lookup tries all the genders and cases that the query allows, and no others. In each, these are
   listed if they inflect back: every name on file, the form itself as a nominative, and every word
   that one rule turns into the form, written with the form's capitals and apostrophes. The last two
-  give way to a name on file with the same text.
+  give way to a name on file with the same text, and to the rule above.
 - A lookup of a form with no hyphen never fails for too many combinations.
+
+Texts are alike if they differ only in capitals, the kind of apostrophe, the spaces around them or
+Unicode's normal form. That comparison is only tested.
 
 That no base is missed is only tested for a hyphenated form whose words are inflected one by one, and
 for a name whose capitals or apostrophes the form doesn't show. So are the order of the list and the

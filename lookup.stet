@@ -19,7 +19,8 @@ pub data Query {
   gender: Gender? = none,
   case: Case? = none,
   // Names that have recorded forms. Each is judged by those, in place of the same text without
-  // them.
+  // them. The same name in other capitals, or with another apostrophe, is only suggested if one
+  // that's on file takes the form too.
   on_file: List<Name> = [],
   // The bases of a hyphenated form's words multiply, so a short form could have billions. This is
   // the most that are tried for one gender and case.
@@ -138,23 +139,28 @@ spec fn is_unfiled(name: Name, query: Query) -> Bool {
     and every filed in query.on_file { spelling.tidy(filed.text) != spelling.tidy(name.text) }
 }
 
-// If any names on file are like this one, then one of them takes the form too.
+// Some names on file have this likeness, and none of them takes the form.
+spec fn is_overruled(book: Rulebook, likeness: [Char], role: Role, query: Query) -> Bool {
+  opaque
+
+  (any filed in query.on_file { spelling.likeness(filed.text) == likeness })
+    and every filed in query.on_file {
+      spelling.likeness(filed.text) != likeness
+        or not takes_form_like(book, filed, role, query.form)
+    }
+}
+
+spec fn takes_form_like(book: Rulebook, name: Name, role: Role, form: Str) -> Bool {
+  opaque
+
+  inflect(book, name, role).verdict is :settled(own)
+    and spelling.likeness(own) == spelling.likeness(form)
+}
+
 spec fn suits_namesakes(book: Rulebook, name: Name, role: Role, query: Query) -> Bool {
   opaque
 
-  if any filed in query.on_file { are_alike(filed.text, name.text) } {
-    any filed in query.on_file {
-      are_alike(filed.text, name.text)
-        and inflect(book, filed, role).verdict is :settled(form)
-        and are_alike(form, query.form)
-    }
-  } else {
-    true
-  }
-}
-
-spec fn are_alike(one: Str, other: Str) -> Bool {
-  spelling.likeness(one) == spelling.likeness(other)
+  not is_overruled(book, spelling.likeness(name.text), role, query)
 }
 
 // This leaves out the combinations of a hyphenated form's words, which are only tested.
@@ -162,7 +168,7 @@ spec fn must_be_tried(book: Rulebook, name: Name, role: Role, query: Query) -> B
   opaque
 
   if query.on_file.has(name) { return true }
-  if not is_unfiled(name, query) { return false }
+  if not is_unfiled(name, query) or not suits_namesakes(book, name, role, query) { return false }
   if role.case == :nominative { return name.text == query.form }
   guesses(book, query.form, role).has(name.text)
 }
@@ -184,7 +190,10 @@ fn roles(query: Query) -> List<Role> {
 
 fn candidates(book: Rulebook, query: Query, role: Role) -> List<Name> {
   claim if succeeds {
-    every name in result { honors_records(name, query) }
+    every name in result {
+      query.on_file.has(name)
+        or (is_unfiled(name, query) and suits_namesakes(book, name, role, query))
+    }
   }
 
   claim if succeeds {
@@ -202,7 +211,8 @@ fn candidates(book: Rulebook, query: Query, role: Role) -> List<Name> {
     if query.form.has('-') { texts.extend(word_combinations(book, query, role)) }
   }
 
-  names = Set.of(query.on_file).keys() + not_on_file(texts, query)
+  unfiled = not_overruled(book, not_on_file(texts, query), role, query)
+  names = Set.of(query.on_file).keys() + unfiled
   names.sorted_by(name => name.text[..])
 }
 
@@ -217,6 +227,56 @@ fn not_on_file(texts: Set<Text>, query: Query) -> List<Name> {
 
   filed = Set.of(query.on_file.map(name => spelling.tidy(name.text)))
   names.filter(name => not filed.has(spelling.tidy(name.text)))
+}
+
+// Documents often write a name in capitals, so a name on file also speaks for those that are like
+// it.
+fn not_overruled(book: Rulebook, take names: List<Name>, role: Role, query: Query) -> List<Name> {
+  claim every name: Name {
+    result.has(name) == (names.has(name) and suits_namesakes(book, name, role, query))
+  }
+
+  if query.on_file.is_empty() or names.is_empty() { return names }
+
+  guessed = Set.of(names.map(name => spelling.likeness(name.text)))
+  overruled = overruled_among(book, guessed, role, query)
+  names.filter(name => not overruled.has(spelling.likeness(name.text)))
+}
+
+// Returns the likenesses that belong to names on file, none of which takes the form.
+fn overruled_among(
+  book: Rulebook,
+  guessed: Set<List<Char>>,
+  role: Role,
+  query: Query,
+) -> Set<List<Char>> {
+  claim every likeness in guessed {
+    result.has(likeness) == is_overruled(book, likeness, role, query)
+  }
+
+  var on_file = Set<List<Char>>(), agreeing = Set<List<Char>>()
+  for at, filed in query.on_file {
+    invariant every each in guessed {
+      on_file.has(each) == any done in query.on_file[..at] { spelling.likeness(done.text) == each }
+    }
+
+    invariant every each in guessed {
+      agreeing.has(each) == any done in query.on_file[..at] {
+        spelling.likeness(done.text) == each and takes_form_like(book, done, role, query.form)
+      }
+    }
+
+    likeness = spelling.likeness(filed.text)
+    if not guessed.has(likeness) { continue }
+
+    on_file.add(likeness)
+    if inflect(book, filed, role).verdict is :settled(form)
+        and spelling.likeness(form) == spelling.likeness(query.form) {
+      agreeing.add(likeness)
+    }
+  }
+
+  on_file.difference(agreeing)
 }
 
 fn guesses(book: Rulebook, form: Str, role: Role) -> List<Text> {

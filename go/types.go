@@ -145,6 +145,8 @@ type Query struct {
 	Case   Case   // If it's zero, all are tried.
 
 	// Names that have recorded forms. Each is judged by those, in place of the same text without them.
+	// The same name in other capitals, or with another apostrophe, is only suggested if one that's on
+	// file takes the form too.
 	OnFile []Name
 
 	// The bases of a hyphenated form's words multiply, so a short form could have billions. This is
