@@ -163,3 +163,13 @@ test "too many combinations are refused, and not cut short" {
   expect search(Query { ..query, form: "{long}Гнатюка" }) fails TooManyCombinations { limit: 100 }
   expect search(Query { ..query, form: "{long}Гнатюк" }).is_empty()
 }
+
+test "a form of 200 code points is looked up, and a longer one is refused though its base inflects" {
+  base = "Б" + "б".repeat(198)
+  expect surnames("{base}а", :genitive) == "{base} {base}о"
+  expect surnames("{base}ба", :genitive) fails _
+
+  role = Role { part: :surname, gender: :masculine, case: :genitive }
+  expect inflect(compiler.compile(sample), Name { text: "{base}б" }, role).verdict
+    == :settled("{base}ба")
+}
