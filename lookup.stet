@@ -71,7 +71,8 @@ export fn base_names(book: Rulebook, query: Query) -> List<BaseName> fails TooMa
     }
   }
 
-  claim if not query.form.has('-') { succeeds }
+  claim if query.form.char_count() > 200 { fails }
+  claim if query.form.char_count() <= 200 and not query.form.has('-') { succeeds }
 
   var found = List<BaseName>()
   asked = roles(query)
