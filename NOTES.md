@@ -14,9 +14,6 @@
   goes to review. So does a recorded form that's blank. The rules are never used in their place.
 - **How exact is "exactly the form given"?** Byte for byte. So the rules find no base for a form
   with spaces around it, or for Любов'ю if the rule file writes Любов’ю.
-- **Should a lookup limit the length of a form?** It doesn't, and every base has a reason for every
-  word. A made-up form of 7 KB with a thousand hyphens takes 400 MB, so a caller that looks up text
-  from the public has to limit its length.
 
 ## Rules that must always hold
 1. If I have had a form of my name recorded, that's the form I get, exactly as it was recorded.
@@ -72,5 +69,7 @@
   compared as a record is with the rules. A name that goes to review takes no form.
 - Those comparisons ignore capitals one letter at a time, in any script. So Σ matches ς, but SS
   doesn't match ß.
+- A lookup refuses a form of more than 200 code points, counted as given, before any search. Its
+  error names the limit. Inflecting has no limit, and nor has a name on file.
 - A lookup fails if a hyphenated form's words have more combinations of bases than the caller allows
   (1,000 by default in Go). It never returns part of the list. A negative limit is refused.

@@ -67,7 +67,8 @@ default:
 
 `Inflect` does the same for one part. `BaseNames` takes one part's inflected form, with its gender
 and case if you know them. It goes by the rules and not by a dictionary, so it lists names that
-nobody has too. To have it honor recorded forms, pass those names in `Query.OnFile`.
+nobody has too. To have it honor recorded forms, pass those names in `Query.OnFile`. It refuses a form
+of more than 200 code points, with a `*FormTooLong`.
 
 ## Recorded forms
 
@@ -147,7 +148,8 @@ capitals and apostrophes. The alphabet, and what's blank or damaged, are tested 
   listed if they inflect back: every name on file, the form itself as a nominative, and every word
   that one rule turns into the form, written with the form's capitals and apostrophes. The last two
   give way to a name on file with the same text, and to the rule above.
-- A lookup of a form with no hyphen never fails for too many combinations.
+- A form is refused as too long exactly when it has more than 200 code points. A lookup of any other
+  form with no hyphen never fails.
 
 Texts are alike if they differ only in capitals, the kind of apostrophe, the spaces around them or
 Unicode's normal form. That comparison is only tested.

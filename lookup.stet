@@ -32,8 +32,15 @@ pub data BaseName { name: Name, role: Role, reasons: List<Reason> }
 // The form's words have more combinations of bases than the query's `max_combinations`.
 pub data TooManyCombinations { limit: Int }
 
+// Every base has a reason for every word, so a long form can take a great deal of memory.
+const max_form_length = 200
+
+// The form has more code points than `limit`, counted as it was given.
+pub data FormTooLong { limit: Int }
+
 // Lists the base names of a form, by gender, then case, then text.
-export fn base_names(book: Rulebook, query: Query) -> List<BaseName> fails TooManyCombinations {
+export fn base_names(book: Rulebook, query: Query) -> List<BaseName>
+    fails FormTooLong | TooManyCombinations {
   claim if succeeds {
     every base in result {
       inflect(book, base.name, base.role).verdict == :settled(query.form)
@@ -71,8 +78,11 @@ export fn base_names(book: Rulebook, query: Query) -> List<BaseName> fails TooMa
     }
   }
 
-  claim if query.form.char_count() > 200 { fails }
+  // A form is refused for its length exactly when it's over the limit.
+  claim (fails FormTooLong) == (query.form.char_count() > 200)
   claim if query.form.char_count() <= 200 and not query.form.has('-') { succeeds }
+
+  if query.form.char_count() > max_form_length { fail FormTooLong { limit: max_form_length } }
 
   var found = List<BaseName>()
   asked = roles(query)

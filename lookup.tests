@@ -159,7 +159,9 @@ test "too many combinations are refused, and not cut short" {
   expect search(Query { ..query, max_combinations: 4 }).size == 4
   expect search(Query { ..query, max_combinations: 3 }) fails TooManyCombinations { limit: 3 }
 
-  long = "Петренка-".repeat(80)
+  // These have more combinations than an Int can count.
+  expect surnames("Вця", :genitive) == "Вець Вцй Вць Вцьо"
+  long = "Вця-".repeat(48)
   expect search(Query { ..query, form: "{long}Гнатюка" }) fails TooManyCombinations { limit: 100 }
   expect search(Query { ..query, form: "{long}Гнатюк" }).is_empty()
 }
@@ -167,9 +169,18 @@ test "too many combinations are refused, and not cut short" {
 test "a form of 200 code points is looked up, and a longer one is refused though its base inflects" {
   base = "Б" + "б".repeat(198)
   expect surnames("{base}а", :genitive) == "{base} {base}о"
-  expect surnames("{base}ба", :genitive) fails _
+  expect surnames("{base}ба", :genitive) fails FormTooLong { limit: 200 }
 
   role = Role { part: :surname, gender: :masculine, case: :genitive }
   expect inflect(compiler.compile(sample), Name { text: "{base}б" }, role).verdict
     == :settled("{base}ба")
 }
+
+test "a form's length is in code points as it's given, whatever tidying would leave" {
+  start = each("a", " ", "-", "\u{306}", "\u{20000}").repeat(198)
+  query = Query { form: "{start}Ян", part: :surname, max_combinations: 0 }
+  _ = search(query)
+  expect search(Query { ..query, form: "{start}Яна" }) fails FormTooLong { limit: 200 }
+}
+
+expect surnames("Петренка-".repeat(80) + "Гнатюка", :genitive) fails FormTooLong { limit: 200 }

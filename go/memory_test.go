@@ -51,6 +51,7 @@ func TestNoCallShowsGoWhatWasLeftInMemory(t *testing.T) {
 	rules := sample(t)
 	calls := []func(){
 		func() { Compile([]byte("a mistake")) },
+		func() { rules.BaseNames(Query{Form: strings.Repeat("а", 201), Part: Surname}) },
 		func() { empty, _ := Compile(nil); empty.Close() },
 		func() {
 			rules.BaseNames(Query{Form: "Петренка-Гнатюка", Part: Surname, MaxCombinations: 1})

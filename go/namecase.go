@@ -105,21 +105,21 @@ func (r *Rules) InflectFull(name FullName, gender Gender, inCase Case) (FullInfl
 }
 
 // BaseNames lists the names that inflect to exactly the query's form, by gender, case and text.
+// A query that's too large is a *FormTooLong or a *TooManyCombinations.
 func (r *Rules) BaseNames(query Query) ([]BaseName, error) {
 	if query.MaxCombinations < 0 {
 		return nil, errors.New("namecase: MaxCombinations is negative")
 	}
 
 	var answer []BaseName
-	result := newInC[C.namecase_BaseNameListOrTooManyCombinations]()
+	result := newInC[C.namecase_BaseNameListOrFormTooLongOrTooManyCombinations]()
 	defer C.free(unsafe.Pointer(result))
 	err := r.call(func(heap *C.namecase_Heap, pins *runtime.Pinner) C.namecase_TryStatus {
 		input := cQuery(query, pins)
 		return C.namecase_try_base_names(heap, &r.book, &input, result)
 	}, func() error {
-		if result.kind == C.namecase_BaseNameListOrTooManyCombinations_failed {
-			failure := (*C.namecase_TooManyCombinations)(unsafe.Pointer(&result.anon0))
-			return &TooManyCombinations{Limit: int(failure.limit)}
+		if result.kind == C.namecase_BaseNameListOrFormTooLongOrTooManyCombinations_failed {
+			return goLookupError((*C.namecase_FormTooLongOrTooManyCombinations)(unsafe.Pointer(&result.anon0)))
 		}
 		list := (*C.namecase_BaseNameList)(unsafe.Pointer(&result.anon0))
 		answer = goList(list.data, list.size, goBaseName)
@@ -315,4 +315,12 @@ func goBaseName(base C.namecase_BaseName) BaseName {
 		Case:    Case(base.role.case_ + 1),
 		Reasons: goList(base.reasons.data, base.reasons.size, goReason),
 	}
+}
+
+func goLookupError(failure *C.namecase_FormTooLongOrTooManyCombinations) error {
+	detail := unsafe.Pointer(&failure.anon0)
+	if failure.kind == C.namecase_FormTooLongOrTooManyCombinations_FormTooLong {
+		return &FormTooLong{Limit: int((*C.namecase_FormTooLong)(detail).limit)}
+	}
+	return &TooManyCombinations{Limit: int((*C.namecase_TooManyCombinations)(detail).limit)}
 }

@@ -42,9 +42,37 @@ func TestVeryLongNames(t *testing.T) {
 		expect(t, err, nil)
 		expect(t, got.Form == want, true)
 
-		found, err := rules.BaseNames(Query{Form: want, Part: Given, Gender: Feminine, Case: Instrumental})
+		_, err = rules.BaseNames(Query{Form: want, Part: Given, Gender: Feminine, Case: Instrumental})
+		expect[error](t, err, &FormTooLong{200})
+	}
+}
+
+// Each word has two choices, so the combinations could never be listed.
+func TestARecordOfAVeryLongName(t *testing.T) {
+	rules := sample(t)
+	text, start := strings.Repeat("Литвин-", 50_000)+"Кіт", strings.Repeat("Литвином-Литвиним-", 25_000)
+	got, _ := rules.Inflect(Name{text, []RecordedForm{{Instrumental, start + "Кітом"}}}, Surname, Masculine, Genitive)
+	expect(t, got.Form == strings.Repeat("Литвина-", 50_000)+"Кіта", true)
+
+	got, _ = rules.Inflect(Name{text, []RecordedForm{{Instrumental, start + "Котом"}}}, Surname, Masculine, Genitive)
+	expect(t, got.Review != nil && got.Review.Doubt == DepartingRecord, true)
+}
+
+func TestTheLongestFormsThatAreLookedUp(t *testing.T) {
+	rules := sample(t)
+	for name, form := range map[string]string{
+		strings.Repeat("ла", 98) + "нка":    strings.Repeat("ла", 98) + "нкою",
+		strings.Repeat("Яна-", 39) + "Інга": strings.Repeat("Яною-", 39) + "Інгою",
+	} {
+		query := Query{Form: form, Part: Given, Gender: Feminine, Case: Instrumental}
+		found, err := rules.BaseNames(query)
 		expect(t, err, nil)
 		expect(t, slices.ContainsFunc(found, func(base BaseName) bool { return base.Name.Text == name }), true)
+
+		query.Form = "а" + form
+		found, err = rules.BaseNames(query)
+		expect[error](t, err, &FormTooLong{200})
+		expect(t, found, nil)
 	}
 }
 

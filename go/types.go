@@ -139,7 +139,7 @@ const DefaultMaxCombinations = 1000
 
 // A Query asks which names have an inflected form.
 type Query struct {
-	Form   string
+	Form   string // At most 200 code points.
 	Part   Part
 	Gender Gender // If it's zero, both are tried.
 	Case   Case   // If it's zero, all are tried.
@@ -169,4 +169,13 @@ type TooManyCombinations struct {
 
 func (e *TooManyCombinations) Error() string {
 	return fmt.Sprintf("the form's words have more than %d combinations of bases (MaxCombinations)", e.Limit)
+}
+
+// FormTooLong is the error for a query whose Form has more than Limit code points.
+type FormTooLong struct {
+	Limit int
+}
+
+func (e *FormTooLong) Error() string {
+	return fmt.Sprintf("the form is too long to look up: it has more than %d code points", e.Limit)
 }

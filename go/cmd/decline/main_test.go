@@ -28,6 +28,8 @@ func TestRun(t *testing.T) {
 `, ""},
 		{"bases -part given -case dative -form Ользі-Ользі -max-combinations 3", 1, "",
 			"the form's words have more than 3 combinations of bases (MaxCombinations)\n"},
+		{"bases -part given -form " + strings.Repeat("а", 201), 1, "",
+			"the form is too long to look up: it has more than 200 code points\n"},
 		{"inflect -gender f", 1, "",
 			"invalid value \"f\" for flag -gender: expected one of [masculine feminine]\n" + usage + "\n"},
 		{"inflect -case dative -given Ольга", 1, "", usage + "\n"},
