@@ -1,19 +1,11 @@
 # Notes
 
 ## Open questions
-- **Is every word of a hyphenated name inflected?** The spec doesn't say. Each is, as in
-  Нечуя-Левицького. A name whose first word stays as it is, such as Кара-Мурза, needs an exception
-  for the whole name, and is inflected wrongly until it has one. That exception doesn't count
-  inside a longer name, so Кара-Мурза-Петренко needs its own.
 - **Do the rules offer a form for a word that they won't inflect?** No. A word that's too short or has
   a stray apostrophe has no choices, even if an ending matches it, so a record for that case never
   departs. It only matters where the word is settled in another case, as by an exception with a `_`.
 - **Which hyphens separate the words of a nominative?** Only the plain one, as in the other cases. So
   Smith-Шевченко goes to review as one mixed word if it's written with U+2010 or a dash.
-- **What if a person has two different recorded forms for one case?** Neither can win, so the name
-  goes to review. So does a recorded form that's blank. The rules are never used in their place.
-- **How exact is "exactly the form given"?** Byte for byte. So the rules find no base for a form
-  with spaces around it, or for Любов'ю if the rule file writes Любов’ю.
 
 ## Rules that must always hold
 1. If I have had a form of my name recorded, that's the form I get, exactly as it was recorded.
@@ -33,7 +25,8 @@
   has a control or formatting character or any line break, no letter of any script, or a word with
   both Latin and Cyrillic letters. None of the three apostrophes is a letter. Hyphens and all of
   Unicode's spaces separate words.
-- Spaces around a name are dropped, and it's put in Unicode's NFC. A recorded form is never tidied.
+- Spaces around a name are dropped, and it's put in Unicode's NFC. A recorded form is given out
+  untidied.
 - A name or a recorded form is blank if it has only spaces and invisible characters, such as a
   zero-width space, a soft hyphen, a NUL, or any other control or formatting character.
 - Rules ignore capitals, and treat ', ’ and ʼ as one. A word keeps its own capitals and apostrophes
@@ -46,13 +39,16 @@
 - Outside the nominative, an apostrophe at either end of a word is a stray character too, unless an
   exception covers that word, or the whole name, in that case. A word that's too short keeps that
   doubt. If several words are in doubt, the review is the first one's.
+- A case with a blank record, or with two records that differ, goes to review. The rules are never
+  used in their place.
 - The review for a record that departs names the first such record, in the order given, and its
   case. A name that would go to review without that record keeps its own doubt.
 - The message for a disagreement names two of the forms. The reasons have them all.
 - A word of fewer than two letters, or one whose rule would leave no stem, goes to review unless it
   has an exception.
-- An exception for a whole hyphenated name beats the rules for its words. If it gives a class, only
-  the last word changes.
+- Every word of a hyphenated name is inflected, as in Нечуя-Левицького, unless the whole name has an
+  exception. If that gives a class, only the last word changes. It doesn't count inside a longer
+  name, so Кара-Мурза-Петренко needs its own.
 - A full name is written as surname, given name, patronymic. In Go, a part with no text and no
   recorded form is one that the person doesn't have. A part that's only spaces goes to review.
 - Compiling stops at the first mistake. Two rules that disagree aren't a mistake, but a class, a

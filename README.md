@@ -70,6 +70,10 @@ and case if you know them. It goes by the rules and not by a dictionary, so it l
 nobody has too. To have it honor recorded forms, pass those names in `Query.OnFile`. It refuses a form
 of more than 200 code points, with a `*FormTooLong`.
 
+A base has to inflect back to the form byte for byte. So the rules find none for a form with spaces
+around it, and the sample rules, which write Любов’ю, find none for the instrumental Любов'ю with a
+plain apostrophe.
+
 ## Recorded forms
 
 A recorded form *departs* if the rules offer at least one form for its case, and it's none of them.
@@ -169,4 +173,5 @@ calls from many goroutines, and every kind of call while Go's garbage collector 
 panics isn't proved either, and Go would get a panic as an error.
 
 On one core, a full name takes about 5 µs. A file of 100,000 spelled-out exceptions takes about half
-a gigabyte once it's compiled.
+a gigabyte once it's compiled. The largest lookup that we could make up, with the sample rules and
+the default limits, takes about 60 MB.

@@ -47,6 +47,7 @@ test "a base has the form's own apostrophe, and a new one has to be the rule fil
 
   expect texts(query).words().has("Дар{mark}я")
   expect texts(Query { ..query, form: "Любов{mark}ю" }).words().has("Любов") == (mark == "’")
+  expect texts(Query { ..query, form: "Любов'ю" }) == ""
 }
 
 // Кобзар itself goes to review, so it doesn't inflect back.
