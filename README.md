@@ -138,9 +138,10 @@ is accepted, and that a mistake is refused with its line.
 - A full name is settled exactly when it has a part and all its parts are settled. It's then their
   forms, in order, with spaces between them.
 
-Which records depart is only tested. So are what counts as blank, damaged, stray or too short,
-tidying, splitting at hyphens, the wording of the reasoning, and writing a rule's form with the name's
-capitals and apostrophes. The alphabet, and what's blank or damaged, are tested against all of Unicode.
+Which records depart is only tested. So are what counts as blank, damaged, stray or too short, finding
+an apostrophe at a word's end, tidying, splitting at hyphens, the wording of the reasoning, and writing
+a rule's form with the name's capitals and apostrophes. The alphabet, and what's blank or damaged, are
+tested against all of Unicode.
 
 **Looking up**
 - Every suggested base inflects back to exactly the form given. That's because each is checked on
