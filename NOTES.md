@@ -1,30 +1,30 @@
 # Notes
 
 ## Open questions
-- **Do the rules offer a form for a word that they won't inflect?** No. A word that's too short or has
-  a stray apostrophe has no choices, even if an ending matches it, so a record for that case never
-  departs. It only matters where the word is settled in another case, as by an exception with a `_`.
-- **Which hyphens separate the words of a nominative?** Only the plain one, as in the other cases. So
-  Smith-Шевченко goes to review as one mixed word if it's written with U+2010 or a dash.
+None.
 
 ## Rules that must always hold
 1. If I have had a form of my name recorded, that's the form I get, exactly as it was recorded.
 2. An exception for my name beats every ending, and a longer ending beats a shorter one.
-3. Nobody guesses at my name. If equally good rules disagree, or none fits, a person reviews it.
+3. Nobody guesses at my name. If equally good rules disagree on its usual form, or none fits, a
+   person reviews it.
 4. My full name is never given out with a part that was dropped or is still in doubt.
-5. Every base name that's suggested inflects back to exactly the form that was given.
+5. Every base name that's suggested, inflected with the number that comes with it, gives exactly the
+   form that was given.
 6. A rule file with a mistake in it is refused, with the line. No rule is silently dropped.
 7. If a form that I had recorded shows that the rules get my name wrong, they inflect it into no
    other case.
 8. A record that agrees with the rules never holds up another case.
 9. Writing my name in capitals doesn't get a lookup around my records.
+10. Choosing a variant never changes whether my name goes to review.
+11. The rules only give me a form that every one of the best rules for my name allows.
 
 ## Other rules
 - The nominative is the name itself, in any script, unless a nominative has been recorded.
 - A nominative that isn't blank or recorded goes to review for a stray character if, once tidied, it
   has a control or formatting character or any line break, no letter of any script, or a word with
-  both Latin and Cyrillic letters. None of the three apostrophes is a letter. Hyphens and all of
-  Unicode's spaces separate words.
+  both Latin and Cyrillic letters. None of the three apostrophes is a letter. The plain hyphen and
+  all of Unicode's spaces separate words, and U+2010 or a dash doesn't.
 - Spaces around a name are dropped, and it's put in Unicode's NFC. A recorded form is given out
   untidied.
 - A name or a recorded form is blank if it has only spaces and invisible characters, such as a
@@ -43,7 +43,16 @@
   used in their place.
 - The review for a record that departs names the first such record, in the order given, and its
   case. A name that would go to review without that record keeps its own doubt.
-- The message for a disagreement names two of the forms. The reasons have them all.
+- The rules offer no form for a word that's too short or has a stray apostrophe, even if an ending
+  matches it. So a record for that case never departs.
+- The message for a disagreement names two of the usual forms. The word's reasons have them all, and
+  no other variant, whatever the number.
+- A settled word's reasons show its variant by the form, the ending and the stem change. They follow
+  the number even if another word, or a record that departs, sends the part to review.
+- A number outside 1 to 3 is an error even where it wouldn't be used: with a recorded form, in the
+  nominative, for a name in review, or for a part that the person doesn't have. In Go, a field of
+  `Variants` that's zero gives no number. Anywhere else, 0 is an error.
+- A column may repeat a variant, as in `-у/-у/-і`, and a class's name may have a `/`.
 - A word of fewer than two letters, or one whose rule would leave no stem, goes to review unless it
   has an exception.
 - Every word of a hyphenated name is inflected, as in Нечуя-Левицького, unless the whole name has an
@@ -68,4 +77,5 @@
 - A lookup refuses a form of more than 200 code points, counted as given, before any search. Its
   error names the limit. Inflecting has no limit, and nor has a name on file.
 - A lookup fails if a hyphenated form's words have more combinations of bases than the caller allows
-  (1,000 by default in Go). It never returns part of the list. A negative limit is refused.
+  (1,000 by default in Go) for any one number. A word's bases for a number include those that fall
+  back on their usual form. It never returns part of the list. A negative limit is refused.
