@@ -2,12 +2,12 @@
 // that was skipped would let a worse one settle names.
 
 import unicode
-import ./grammar { Case, Gender, Part, Role }
+import ./grammar { Case, Gender, Part, Role, max_variants }
 import ./rule_format {
   file_asks_for, gives_case, has_pattern, is_listed, is_one_line, line_asks_for,
 }
 import ./rulebook { Rulebook, RuleId }
-import ./rules { Kind, Rule, StemChange }
+import ./rules { Kind, Rule, StemChange, Variant, Variants }
 import ./spelling
 
 // A mistake in a rule file. Lines are counted from 1.
@@ -19,7 +19,7 @@ const columns: List<Case> = [:genitive, :dative, :accusative, :instrumental, :lo
 type Class { name: Text, nominative: List<Char>, endings: List<ClassEnding> }
   claim @endings.size == 6 and every at, ending in @endings { Int(ending.case) == at + 1 }
 
-type ClassEnding { case: Case, added: List<Char>, stem_changes: List<StemChange> }
+type ClassEnding { case: Case, variants: Variants }
 
 // Whose names a line is about.
 type Scope { parts: List<Part>, genders: List<Gender> }
@@ -121,6 +121,10 @@ fn Compiler.define_change(edit self, name: Str, pairs: [Str]) {
   // No pair is dropped.
   claim if succeeds { @changes.get(name) is some(kept) and kept.size == pairs.size }
 
+  if name.has('/') {
+    fail @error("the stem change {name} can't have a / in its name")
+  }
+
   if @changes.has(name) { fail @error("the stem change {name} is already defined") }
   if pairs.is_empty() { fail @error("a stem change needs at least one FROM>TO") }
 
@@ -151,13 +155,27 @@ fn Compiler.define_class(edit self, name: Str, nominative: Str, cells: [Str]) {
   }
 }
 
-// Reads a cell such as "-у" or "-і+soften".
+// Reads a cell such as "-у" or "-ові/-у/-і+soften".
 fn Compiler.class_ending(self, case: Case, cell: Str) -> ClassEnding {
-  (ending, change) = cell.cut('+')
+  ClassEnding { case, variants: @split_variants(cell).map(text => @class_variant(text)) }
+}
+
+fn Compiler.class_variant(self, text: Str) -> Variant {
+  (ending, change) = text.cut('+')
   added = @ending(ending)
-  name = change else return ClassEnding { case, added, stem_changes: [] }
+  name = change else return Variant { added, stem_changes: [] }
   stem_changes = @changes.get(name) else fail @error("no stem change {name} is defined above")
-  ClassEnding { case, added, stem_changes }
+  Variant { added, stem_changes }
+}
+
+fn Compiler.split_variants(self, cell: Str) -> List<Str> {
+  from cell
+
+  variants = cell.split('/').list()
+  if variants.has("") { fail @error("{cell} has an empty variant") }
+  if variants.size > max_variants { fail @error("{cell} has more than {max_variants} variants") }
+  if variants.size > 1 and variants.has("_") { fail @error("{cell} can't have _ as a variant") }
+  variants
 }
 
 fn Compiler.add_endings(edit self, scope: Scope, endings: [Str], body: [Str]) {
@@ -213,20 +231,23 @@ fn Compiler.add_forms(edit self, scope: Scope, name: Str, forms: [Str]) {
   key = spelling.key_of(@whole_name(name))
   for at, form in forms {
     if form == "_" { continue }
-    if form.count("-") != name.count("-") {
-      fail @error("{form} needs as many hyphens as {name} has")
-    }
-
     @add(scope, columns[at], Rule {
       kind: :exception,
       pattern: copy key,
       line: @line,
       class: none,
       removed: copy key,
-      stem_changes: [],
-      added: @whole_name(form),
+      variants: @split_variants(form).map(text => @spelled_variant(name, text)),
     })
   }
+}
+
+fn Compiler.spelled_variant(self, name: Str, form: Str) -> Variant {
+  if form.count("-") != name.count("-") {
+    fail @error("{form} needs as many hyphens as {name} has")
+  }
+
+  Variant { stem_changes: [], added: @whole_name(form) }
 }
 
 fn Compiler.add_to_class(edit self, scope: Scope, kind: Kind, pattern: [Char], class: Class) {
@@ -252,8 +273,7 @@ fn Compiler.add_to_class(edit self, scope: Scope, kind: Kind, pattern: [Char], c
       line: @line,
       class: class.name,
       removed: copy class.nominative,
-      stem_changes: ending.stem_changes,
-      added: ending.added,
+      variants: ending.variants,
     })
   }
 }

@@ -10,7 +10,9 @@ fn forms(book: Rulebook, name: Str) -> Text {
   columns
     .map(case => {
       best = book.rules_for(Role { part: :given, gender: :feminine, case }).best_for(key)
-      best.map(rule => spelling.text_of(rule.apply(key))).join("/")
+      best
+        .map(rule => rule.variants.map(each => spelling.text_of(rule.apply(each, key))).join("/"))
+        .join("|")
     })
     .join(" ")
 }
@@ -164,4 +166,39 @@ test mistake {
   "ending given feminine -а-ка: hard-a"          => "4: а-ка can't have a hyphen in it"
   "exception given feminine Ія: _ _ _ _ _ Іє Іє" => "4: an exception needs either a class, or one name and its six forms"
   "exception given feminine Ія-Ія: _ _ _ _ _ Іє" => "4: Іє needs as many hyphens as Ія-Ія has"
+}
+
+test "a column keeps its variants in order, each with its own stem change" {
+  book = compiled("""
+    class a/b -а: -и/- -і+soften/-і/-у -у/-у -ою -і/-у/-і+soften -о
+    ending given feminine -а: a/b
+    exception given feminine Інга: _ Інгі/Інзі _ _ _ Інго/Інга/Інже
+    """)
+
+  expect forms(book, "ольга")
+    == "ольги/ольг ользі/ольгі/ольгу ольгу/ольгу ольгою ольгі/ольгу/ользі ольго"
+  expect forms(book, "інга") == "інги/інг інгі/інзі інгу/інгу інгою інгі/інгу/інзі інго/інга/інже"
+}
+
+test mistake {
+  "class a -: -а -ові/ -а -ом -ові -е"           => "4: -ові/ has an empty variant"
+  "class a -: -а /-ові -а -ом -ові -е"           => "4: /-ові has an empty variant"
+  "class a -: -а -ові//-у -а -ом -ові -е"        => "4: -ові//-у has an empty variant"
+  "class a -: -а -ові / -у -а -ом -ові -е"       => "4: a class needs six endings, from genitive to vocative, and has 8"
+  "class a -: -а -ові/у -а -ом -ові -е"          => "4: the ending у needs a hyphen before it"
+  "class a -: -а -ові/-у/-і/-е -а -ом -ові -е"   => "4: -ові/-у/-і/-е has more than 3 variants"
+  "class a -: -а -ові/-у+missing -а -ом -ові -е" => "4: no stem change missing is defined above"
+  "class a -: -а -ові/-\u{79} -а -ом -ові -е"    => "4: \"y\" (U+0079) in \u{79} isn't a Ukrainian letter"
+  "class a -: -а -ові/_ -а -ом -ові -е"          => "4: -ові/_ can't have _ as a variant"
+  "class a -: -а _ -а -ом -ові -е"               => "4: the ending _ needs a hyphen before it"
+  "change a/b: к>ц"                              => "4: the stem change a/b can't have a / in its name"
+}
+
+test mistake {
+  "exception given masculine Лев: _ Левові/_ _ _ _ _"                      => "4: Левові/_ can't have _ as a variant"
+  "exception given masculine Лев: _ _/_ _ _ _ _"                           => "4: _/_ can't have _ as a variant"
+  "exception given masculine Лев: _ Левові/ _ _ _ _"                       => "4: Левові/ has an empty variant"
+  "exception given masculine Лев: _ Левові/' _ _ _ _"                      => "4: each word of ' needs a letter"
+  "exception given feminine Ія: Ії/Ію/Іє/Ія _ _ _ _ _"                     => "4: Ії/Ію/Іє/Ія has more than 3 variants"
+  "exception surname masculine Кара-Мурза: _ Кара-Мурзі/Карамурзі _ _ _ _" => "4: Карамурзі needs as many hyphens as Кара-Мурза has"
 }

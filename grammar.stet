@@ -6,3 +6,6 @@ pub type Case = nominative | genitive | dative | accusative | instrumental | loc
 
 // Everything besides the name itself that decides its form.
 pub data Role { part: Part, gender: Gender, case: Case }
+
+// A case can have this many right forms.
+pub const max_variants = 3

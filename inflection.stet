@@ -3,7 +3,7 @@
 import unicode
 import ./grammar { Case, Role }
 import ./rulebook { Rulebook }
-import ./rules { Rule, RuleSet }
+import ./rules { Rule, RuleSet, Variant }
 import ./spelling
 import ./verdicts { Inflection, Reason, Review }
 
@@ -193,7 +193,7 @@ fn by_best_rules(rules: RuleSet, word: [Char]) -> Inflection {
   // No form is given out against one of the best rules, or without any.
   claim if result.verdict is :settled(form) {
     best_rules.size > 0 and every rule: Rule {
-      if rules.is_best(rule, word_key) { form_by(rule, word) == form }
+      if rules.is_best(rule, word_key) { form_by(rule, rule.variants[0], word) == form }
     }
   }
 
@@ -202,7 +202,7 @@ fn by_best_rules(rules: RuleSet, word: [Char]) -> Inflection {
     if best_rules.size > 0
         and not is_too_short(word_key, best_rules)
         and not has_stray_apostrophe(word, best_rules)
-        and every rule in best_rules { form_by(rule, word) == form } {
+        and every rule in best_rules { form_by(rule, rule.variants[0], word) == form } {
       result.verdict == :settled(form)
     }
   }
@@ -215,7 +215,8 @@ fn by_best_rules(rules: RuleSet, word: [Char]) -> Inflection {
     result.verdict is :review(review) and review.doubt == :stray_character
   } else {
     result.reasons.size == best_rules.size and every at, rule in best_rules {
-      result.reasons[at].line == rule.line and result.reasons[at].form == form_by(rule, word)
+      result.reasons[at].line == rule.line
+        and result.reasons[at].form == form_by(rule, rule.variants[0], word)
     }
   }
 
@@ -233,9 +234,9 @@ fn by_best_rules(rules: RuleSet, word: [Char]) -> Inflection {
   verdicts.agree(text, best.map(rule => Reason {
     source: if rule.kind == :exception { :exception } else { :ending },
     word: text,
-    form: form_by(rule, word),
+    form: form_by(rule, rule.variants[0], word),
     line: rule.line,
-    explanation: explain(rule, key),
+    explanation: explain(rule, rule.variants[0], key),
   }))
 }
 
@@ -252,24 +253,24 @@ fn has_stray_apostrophe(word: [Char], best: [Rule]) -> Bool {
   spelling.has_outer_apostrophe(word) and not best.any(rule => rule.kind == :exception)
 }
 
-fn form_by(rule: Rule, word: [Char]) -> Text {
-  spelling.respell(rule.apply(spelling.key_of(word)), word)
+fn form_by(rule: Rule, variant: Variant, word: [Char]) -> Text {
+  spelling.respell(rule.apply(variant, spelling.key_of(word)), word)
 }
 
-fn explain(rule: Rule, key: [Char]) -> Text {
+fn explain(rule: Rule, variant: Variant, key: [Char]) -> Text {
   class = rule.class else return "an exception gives this form"
   var text = match rule.kind {
     :exception => "an exception puts it in class {class}"
     :ending => "its ending {show_ending(rule.pattern)} is in class {class}"
   }
 
-  if rule.removed == rule.added {
+  if rule.removed == variant.added {
     text.add(", which keeps the ending")
   } else {
-    text.add(", which turns {show_ending(rule.removed)} into {show_ending(rule.added)}")
+    text.add(", which turns {show_ending(rule.removed)} into {show_ending(variant.added)}")
   }
 
-  if rule.stem_change(key) is some(change) {
+  if rule.stem_change(variant, key) is some(change) {
     from = spelling.text_of(change.from)
     text.add(", and the stem change {change.name} turns {from} into {spelling.text_of(change.to)}")
   }

@@ -293,10 +293,12 @@ fn overruled_among(
 fn guesses(book: Rulebook, form: Str, role: Role) -> List<Text> {
   // Every word that one of the role's rules turns into the form is there, written as the form is.
   claim every rule: Rule {
-    every key: List<Char> {
-      if book.rules_for(role).has(rule)
-          and turns_into(rule, key, spelling.folded(form.char_list())) {
-        result.has(spelling.respell(key, form.char_list()))
+    every variant in rule.variants {
+      every key: List<Char> {
+        if book.rules_for(role).has(rule)
+            and turns_into(rule, variant, key, spelling.folded(form.char_list())) {
+          result.has(spelling.respell(key, form.char_list()))
+        }
       }
     }
   }

@@ -1,6 +1,6 @@
 // Runs rules backward, from an inflected word to the words that it might have come from.
 
-import ./rules { Rule, replaces_tail }
+import ./rules { Rule, Variant, replaces_tail }
 import ./spelling
 
 // For each way that an inflected word can end, the ways that its base might. All are keys.
@@ -11,10 +11,14 @@ spec fn Reversals.has(self, inflected: [Char], base: [Char]) -> Bool {
   @base_tails.get(inflected) is some(tails) and tails.has(base)
 }
 
-// It can undo `rule`, with any of its stem changes or with none.
 pub spec fn Reversals.undoes(self, rule: Rule) -> Bool {
-  @has(spelling.folded(rule.added), rule.removed) and every change in rule.stem_changes {
-    @has(spelling.folded(change.to + rule.added), change.from + rule.removed)
+  every variant in rule.variants { @undoes_variant(rule, variant) }
+}
+
+// It can undo `variant`, with any of its stem changes or with none.
+spec fn Reversals.undoes_variant(self, rule: Rule, variant: Variant) -> Bool {
+  @has(spelling.folded(variant.added), rule.removed) and every change in variant.stem_changes {
+    @has(spelling.folded(change.to + variant.added), change.from + rule.removed)
   }
 }
 
@@ -32,11 +36,17 @@ pub fn Reversals.add(edit self, rule: Rule) {
     if (old self).undoes(other) { @undoes(other) }
   }
 
-  @add_tail(rule.added, rule.removed)
-  for change in rule.stem_changes {
-    invariant @keeps(old self) and @has(spelling.folded(rule.added), rule.removed)
+  for variant in rule.variants { @add_variant(rule, variant) }
+}
 
-    @add_tail(change.to + copy rule.added, change.from + copy rule.removed)
+fn Reversals.add_variant(edit self, rule: Rule, variant: Variant) {
+  claim @undoes_variant(rule, variant) and @keeps(old self)
+
+  @add_tail(variant.added, rule.removed)
+  for change in variant.stem_changes {
+    invariant @keeps(old self) and @has(spelling.folded(variant.added), rule.removed)
+
+    @add_tail(change.to + copy variant.added, change.from + copy rule.removed)
   }
 }
 
@@ -51,8 +61,10 @@ fn Reversals.add_tail(edit self, inflected: [Char], base: [Char]) {
 // the rule's pattern matches, or whether a better rule does.
 pub fn Reversals.guesses(self, form: [Char]) -> List<List<Char>> {
   claim every rule: Rule {
-    every word: List<Char> {
-      if @undoes(rule) and turns_into(rule, word, form) { result.has(word) }
+    every variant in rule.variants {
+      every word: List<Char> {
+        if @undoes(rule) and turns_into(rule, variant, word, form) { result.has(word) }
+      }
     }
   }
 
@@ -75,29 +87,31 @@ pub fn Reversals.guesses(self, form: [Char]) -> List<List<Char>> {
   }
 
   prove every rule: Rule {
-    every word: List<Char> {
-      if @undoes(rule) and turns_into(rule, word, form) { guesses.has(word) }
+    every variant in rule.variants {
+      every word: List<Char> {
+        if @undoes(rule) and turns_into(rule, variant, word, form) { guesses.has(word) }
+      }
     }
   } by {
-    has_tails(self, rule, word, form)
+    has_tails(self, rule, variant, word, form)
   }
 
   guesses.keys()
 }
 
-// Applying `rule` to the key `word` gives something whose key is `form`.
-pub spec fn turns_into(rule: Rule, word: [Char], form: [Char]) -> Bool {
+// Applying this variant of `rule` to the key `word` gives something whose key is `form`.
+pub spec fn turns_into(rule: Rule, variant: Variant, word: [Char], form: [Char]) -> Bool {
   opaque
 
   spelling.folded(word) == word
     and word.ends_with(rule.removed)
-    and rule.apply(word) returns _
-    and spelling.folded(rule.apply(word)) == form
+    and rule.apply(variant, word) returns _
+    and spelling.folded(rule.apply(variant, word)) == form
 }
 
 // A word and its form differ only in tails that the index has.
-proof fn has_tails(index: Reversals, rule: Rule, word: [Char], form: [Char]) {
-  require index.undoes(rule) and turns_into(rule, word, form)
+proof fn has_tails(index: Reversals, rule: Rule, variant: Variant, word: [Char], form: [Char]) {
+  require index.undoes_variant(rule, variant) and turns_into(rule, variant, word, form)
 
   claim any start in 0..=form.size {
     start <= word.size
@@ -105,10 +119,15 @@ proof fn has_tails(index: Reversals, rule: Rule, word: [Char], form: [Char]) {
       and index.has(form[start..], word[start..])
   }
 
-  if rule.stem_change(word) is some(change) {
-    same_stem(word, rule.apply(word), change.from + rule.removed, change.to + rule.added)
+  if rule.stem_change(variant, word) is some(change) {
+    same_stem(
+      word,
+      rule.apply(variant, word),
+      change.from + rule.removed,
+      change.to + variant.added,
+    )
   } else {
-    same_stem(word, rule.apply(word), rule.removed, rule.added)
+    same_stem(word, rule.apply(variant, word), rule.removed, variant.added)
   }
 }
 

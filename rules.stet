@@ -1,10 +1,18 @@
 // Compiled rules, and which of them apply to a word. Words, patterns and what's removed from them
 // are all keys (spelling.stet).
 
+import ./grammar { max_variants }
+
 pub type Kind = exception | ending
 
 // Replaces the end of a stem, as к becomes ц in Сороці.
 pub data StemChange { name: Text, from: List<Char>, to: List<Char> }
+
+// One right way to make a case.
+pub data Variant { stem_changes: List<StemChange>, added: List<Char> }
+
+// The first is the usual one.
+pub type Variants = List<Variant> where 1 <= it.size <= max_variants
 
 // How one line of the rule file makes one case. An exception's pattern is a whole name, and an
 // ending's is the end of a word.
@@ -15,40 +23,43 @@ pub data Rule {
   // The class of endings, or none for an exception that spells out its forms.
   class: Text?,
   removed: List<Char>,
-  stem_changes: List<StemChange>,
-  added: List<Char>,
+  variants: Variants,
 }
 
-// Returns the longest stem change that fits `word`.
-pub fn Rule.stem_change(self, word: [Char]) -> read StemChange? {
+// Returns the longest of the variant's stem changes that fits `word`.
+pub fn Rule.stem_change(self, variant: Variant, word: [Char]) -> read StemChange? {
   require word.ends_with(@removed)
 
   spec kept = word[..word.size - @removed.size]
-  claim (result is none) == every change in @stem_changes { not kept.ends_with(change.from) }
+  claim (result is none) == every change in variant.stem_changes { not kept.ends_with(change.from) }
   claim if result is some(longest) {
-    @stem_changes.has(longest) and kept.ends_with(longest.from) and every change in @stem_changes {
-      if kept.ends_with(change.from) { change.from.size <= longest.from.size }
-    }
+    variant.stem_changes.has(longest)
+      and kept.ends_with(longest.from)
+      and every change in variant.stem_changes {
+        if kept.ends_with(change.from) { change.from.size <= longest.from.size }
+      }
   }
 
   stem = @stem_of(word)
-  at = try @stem_changes.find_max_by(change => (stem.ends_with(change.from), change.from.size))
-  if stem.ends_with(@stem_changes[at].from) { @stem_changes[at] } else { none }
+  at = try variant.stem_changes.find_max_by(
+    change => (stem.ends_with(change.from), change.from.size)
+  )
+  if stem.ends_with(variant.stem_changes[at].from) { variant.stem_changes[at] } else { none }
 }
 
-pub fn Rule.apply(self, word: [Char]) -> List<Char> {
+pub fn Rule.apply(self, variant: Variant, word: [Char]) -> List<Char> {
   require word.ends_with(@removed)
 
   // Only the ending and the end of the stem are replaced.
-  claim if @stem_change(word) is some(change) {
-    replaces_tail(word, result, change.from + @removed, change.to + @added)
+  claim if @stem_change(variant, word) is some(change) {
+    replaces_tail(word, result, change.from + @removed, change.to + variant.added)
   } else {
-    replaces_tail(word, result, @removed, @added)
+    replaces_tail(word, result, @removed, variant.added)
   }
 
   stem = @stem_of(word)
-  change = @stem_change(word) else return stem + @added
-  stem[..stem.size - change.from.size] + change.to + @added
+  change = @stem_change(variant, word) else return stem + variant.added
+  stem[..stem.size - change.from.size] + change.to + variant.added
 }
 
 pub spec fn replaces_tail(word: [Char], form: [Char], from: [Char], to: [Char]) -> Bool {

@@ -7,8 +7,7 @@ fn rule(kind: Kind, pattern: Str, line: Int) -> Rule {
     line,
     class: none,
     removed: [],
-    stem_changes: [],
-    added: [],
+    variants: [Variant { stem_changes: [], added: [] }],
   }
 }
 
@@ -44,8 +43,9 @@ fn genitive(word: Str) -> Text {
     StemChange { name: "fleeting", from: from.char_list(), to: to.char_list() }
   })
 
-  soft = Rule { ..rule(:ending, "ь", 1), removed: ['ь'], stem_changes, added: ['я'] }
-  text_of(soft.apply(word.char_list()))
+  variant = Variant { stem_changes, added: ['я'] }
+  soft = Rule { ..rule(:ending, "ь", 1), removed: ['ь'], variants: [variant] }
+  text_of(soft.apply(variant, word.char_list()))
 }
 
 test genitive {
