@@ -1,12 +1,19 @@
 // Puts a full name into a case, in the order that official documents use.
 
-import ./grammar { Case, Gender, Part, Role }
+import ./grammar { Case, Gender, Part, Role, VariantNumber }
 import ./inflection { Name, inflect }
 import ./rulebook { Rulebook }
 import ./verdicts { Inflection, Review, Verdict }
 
 // A person may lack any of these, but not all three.
 pub data FullName { surname: Name? = none, given: Name? = none, patronymic: Name? = none }
+
+// The variant that's wanted for each part.
+pub data VariantNumbers {
+  surname: VariantNumber = 1,
+  given: VariantNumber = 1,
+  patronymic: VariantNumber = 1,
+}
 
 // A settled verdict has the surname, the given name and the patronymic, with spaces between them.
 pub data FullInflection {
@@ -22,22 +29,31 @@ export fn inflect_full(
   name: FullName,
   gender: Gender,
   case: Case,
+  numbers: VariantNumbers = VariantNumbers {},
 ) -> FullInflection {
   // Each part gets the answer that it would get alone.
-  claim result.surname
-    == name.surname.map(it => inflect(book, it, Role { part: :surname, gender, case }))
-  claim result.given == name.given.map(it => inflect(book, it, Role { part: :given, gender, case }))
-  claim result.patronymic
-    == name.patronymic.map(it => inflect(book, it, Role { part: :patronymic, gender, case }))
+  claim result.surname == name.surname.map(
+    it => inflect(book, it, Role { part: :surname, gender, case }, numbers.surname)
+  )
+  claim result.given
+    == name.given.map(it => inflect(book, it, Role { part: :given, gender, case }, numbers.given))
+  claim result.patronymic == name.patronymic.map(
+    it => inflect(book, it, Role { part: :patronymic, gender, case }, numbers.patronymic)
+  )
 
   spec parts = listed(result.surname) + listed(result.given) + listed(result.patronymic)
   claim (result.verdict is :settled(_))
     == (parts.size > 0 and every part in parts { part.verdict is :settled(_) })
   claim if result.verdict is :settled(text) { text == verdicts.settled_forms(parts).join(" ") }
 
-  surname = inflect_part(book, name.surname, Role { part: :surname, gender, case })
-  given = inflect_part(book, name.given, Role { part: :given, gender, case })
-  patronymic = inflect_part(book, name.patronymic, Role { part: :patronymic, gender, case })
+  surname = inflect_part(book, name.surname, Role { part: :surname, gender, case }, numbers.surname)
+  given = inflect_part(book, name.given, Role { part: :given, gender, case }, numbers.given)
+  patronymic = inflect_part(
+    book,
+    name.patronymic,
+    Role { part: :patronymic, gender, case },
+    numbers.patronymic,
+  )
 
   var present = List<Inflection>()
   if surname is some(part) { present.push(part) }
@@ -53,8 +69,8 @@ export fn inflect_full(
   FullInflection { verdict, surname, given, patronymic }
 }
 
-fn inflect_part(book: Rulebook, name: Name?, role: Role) -> Inflection? {
-  inflect(book, try name, role)
+fn inflect_part(book: Rulebook, name: Name?, role: Role, number: VariantNumber) -> Inflection? {
+  inflect(book, try name, role, number)
 }
 
 spec fn listed(part: Inflection?) -> [Inflection] {

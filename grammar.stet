@@ -9,3 +9,6 @@ pub data Role { part: Part, gender: Gender, case: Case }
 
 // A case can have this many right forms.
 pub const max_variants = 3
+
+// Chooses among them. 1 is the usual form.
+pub type VariantNumber = Int where 1 <= it <= max_variants

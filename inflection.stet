@@ -1,7 +1,7 @@
 // Puts one part of a name into a case.
 
 import unicode
-import ./grammar { Case, Role }
+import ./grammar { Case, Role, VariantNumber }
 import ./rulebook { Rulebook }
 import ./rules { Rule, RuleSet, Variant }
 import ./spelling
@@ -14,7 +14,7 @@ pub data RecordedForm { case: Case, form: Text }
 pub data Name { text: Text, recorded: List<RecordedForm> = [] }
 
 // Returns the form that `name` takes, or a request for review, with the reasoning for either.
-export fn inflect(book: Rulebook, name: Name, role: Role) -> Inflection {
+export fn inflect(book: Rulebook, name: Name, role: Role, number: VariantNumber = 1) -> Inflection {
   // Nothing overrules a recorded form, whatever the name and the rules are.
   claim every own in name.recorded {
     if own.case == role.case and result.verdict is :settled(form) { form == own.form }
@@ -37,7 +37,7 @@ export fn inflect(book: Rulebook, name: Name, role: Role) -> Inflection {
   claim if role.case != :nominative
       and not is_blank(name.text)
       and every own in name.recorded { own.case != role.case } {
-    ruled = by_rules(book.rules_for(role), spelling.tidy(name.text))
+    ruled = by_rules(book.rules_for(role), spelling.tidy(name.text), number)
     if ruled.verdict is :settled(_)
         and any own in name.recorded { departs(own, name.text, book, role) } {
       result.verdict is :review(review)
@@ -69,7 +69,7 @@ export fn inflect(book: Rulebook, name: Name, role: Role) -> Inflection {
   letters = spelling.tidy(name.text)
   if role.case == :nominative { return as_nominative(letters) }
 
-  answer = by_rules(book.rules_for(role), letters)
+  answer = by_rules(book.rules_for(role), letters, number)
   if answer.verdict is :review(_) { return answer }
   departing =
     name.recorded.first_where(own => departs(own, name.text, book, role)) else return answer
@@ -121,11 +121,11 @@ fn departs(own: RecordedForm, name: Str, book: Rulebook, role: Role) -> Bool {
   rules = book.rules_for(Role { ..role, case: own.case })
   letters = spelling.tidy(name)
   if rules.has_exception(spelling.key_of(letters)) {
-    return not offers(by_best_rules(rules, letters), form)
+    return not offers(by_best_rules(rules, letters, 1), form)
   }
 
   // The combinations multiply, so each word is compared by itself.
-  choices = by_words(rules, letters)
+  choices = by_words(rules, letters, 1)
   if choices.any(word => word.reasons.is_empty()) { return false }
   words = spelling.words_of(form)
   if words.size != choices.size { return true }
@@ -151,13 +151,13 @@ fn as_nominative(letters: [Char]) -> Inflection {
   Inflection { verdict: :settled(name), reasons: [reason] }
 }
 
-fn by_rules(rules: RuleSet, name: [Char]) -> Inflection {
+fn by_rules(rules: RuleSet, name: [Char], number: VariantNumber) -> Inflection {
   claim if spelling.stray_character(name) is not none {
     result.verdict is :review(_)
   } else if rules.has_exception(spelling.key_of(name)) {
-    result == by_best_rules(rules, name)
+    result == by_best_rules(rules, name, number)
   } else {
-    result.verdict == verdicts.join(by_words(rules, name), "-")
+    result.verdict == verdicts.join(by_words(rules, name, number), "-")
   }
 
   // No ending is trusted in a word that may be in quotes.
@@ -173,37 +173,51 @@ fn by_rules(rules: RuleSet, name: [Char]) -> Inflection {
   }
 
   // An exception for a whole hyphenated name comes before any rule for its words.
-  if rules.has_exception(spelling.key_of(name)) { return by_best_rules(rules, name) }
+  if rules.has_exception(spelling.key_of(name)) { return by_best_rules(rules, name, number) }
 
-  words = by_words(rules, name)
+  words = by_words(rules, name, number)
   Inflection { verdict: verdicts.join(words, "-"), reasons: words.flat_map(word => word.reasons) }
 }
 
-fn by_words(rules: RuleSet, name: [Char]) -> List<Inflection> {
+fn by_words(rules: RuleSet, name: [Char], number: VariantNumber) -> List<Inflection> {
   claim result.size == spelling.words_of(name).size
-  claim every at, word in spelling.words_of(name) { result[at] == by_best_rules(rules, word) }
+  claim every at, word in spelling.words_of(name) {
+    result[at] == by_best_rules(rules, word, number)
+  }
 
-  spelling.words_of(name).map(word => by_best_rules(rules, word))
+  spelling.words_of(name).map(word => by_best_rules(rules, word, number))
 }
 
-fn by_best_rules(rules: RuleSet, word: [Char]) -> Inflection {
+fn by_best_rules(rules: RuleSet, word: [Char], number: VariantNumber) -> Inflection {
   spec word_key = spelling.key_of(word)
   spec best_rules = rules.best_for(word_key)
 
   // No form is given out against one of the best rules, or without any.
   claim if result.verdict is :settled(form) {
     best_rules.size > 0 and every rule: Rule {
-      if rules.is_best(rule, word_key) { form_by(rule, rule.variants[0], word) == form }
+      if rules.is_best(rule, word_key) {
+        any variant in rule.variants { form_by(rule, variant, word) == form }
+      }
     }
   }
 
-  // Rules that agree don't cause a review.
-  claim every form: Text {
+  // Nor if their usual forms disagree, whatever else they share.
+  claim if result.verdict is :settled(_) {
+    all_give(best_rules, 1, word, form_by(best_rules[0], best_rules[0].variants[0], word))
+  }
+
+  // Rules whose usual forms agree don't cause a review. The word gets the variant that was asked
+  // for if they agree on that too, and otherwise its usual form.
+  claim every usual: Text {
     if best_rules.size > 0
         and not is_too_short(word_key, best_rules)
         and not has_stray_apostrophe(word, best_rules)
-        and every rule in best_rules { form_by(rule, rule.variants[0], word) == form } {
-      result.verdict == :settled(form)
+        and all_give(best_rules, 1, word, usual) {
+      result.verdict is :settled(form)
+        and (form == usual or all_give(best_rules, number, word, form))
+        and every asked: Text {
+          not all_give(best_rules, number, word, asked) or form == asked
+        }
     }
   }
 
@@ -215,8 +229,13 @@ fn by_best_rules(rules: RuleSet, word: [Char]) -> Inflection {
     result.verdict is :review(review) and review.doubt == :stray_character
   } else {
     result.reasons.size == best_rules.size and every at, rule in best_rules {
-      result.reasons[at].line == rule.line
-        and result.reasons[at].form == form_by(rule, rule.variants[0], word)
+      shown = if result.verdict is :settled(form) {
+        form
+      } else {
+        form_by(rule, rule.variants[0], word)
+      }
+
+      result.reasons[at].line == rule.line and result.reasons[at].form == shown
     }
   }
 
@@ -231,13 +250,35 @@ fn by_best_rules(rules: RuleSet, word: [Char]) -> Inflection {
     return Inflection.in_doubt(:stray_character, "{text} begins or ends with an apostrophe")
   }
 
+  used = if has_choice(best, number, word) { number } else { 1 }
   verdicts.agree(text, best.map(rule => Reason {
     source: if rule.kind == :exception { :exception } else { :ending },
     word: text,
-    form: form_by(rule, rule.variants[0], word),
+    form: form_by(rule, rule.variants[used - 1], word),
     line: rule.line,
-    explanation: explain(rule, rule.variants[0], key),
+    explanation: explain(rule, rule.variants[used - 1], key),
   }))
+}
+
+// Each of the rules has a variant of this number, and it gives `form`.
+spec fn all_give(rules: [Rule], number: VariantNumber, word: [Char], form: Str) -> Bool {
+  every rule in rules {
+    number <= rule.variants.size and form_by(rule, rule.variants[number - 1], word) == form
+  }
+}
+
+// Whether the word can take this variant in place of its usual form. A variant that the rules share
+// mustn't settle a word whose usual form they dispute.
+fn has_choice(best: [Rule], number: VariantNumber, word: [Char]) -> Bool {
+  number > 1 and agree_on(best, number, word) and agree_on(best, 1, word)
+}
+
+fn agree_on(best: [Rule], number: VariantNumber, word: [Char]) -> Bool {
+  if best.any(rule => rule.variants.size < number) { return false }
+  if best.size < 2 { return true }
+
+  forms = best.map(rule => form_by(rule, rule.variants[number - 1], word))
+  forms.all(form => form == forms[0])
 }
 
 // A lone letter is most likely an initial, and a word that's all ending has no stem to keep. Only

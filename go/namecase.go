@@ -70,7 +70,7 @@ func (r *Rules) Inflect(name Name, part Part, gender Gender, inCase Case) (Infle
 	err := r.call(func(heap *C.namecase_Heap, pins *runtime.Pinner) C.namecase_TryStatus {
 		input := cName(name, pins)
 		role := C.namecase_Role{part: cTag(part), gender: cTag(gender), case_: cTag(inCase)}
-		return C.namecase_try_inflect(heap, &r.book, &input, &role, result)
+		return C.namecase_try_inflect(heap, &r.book, &input, &role, 1, result)
 	}, func() error {
 		answer = goInflection(*result)
 		return asError(answer.Review)
@@ -90,7 +90,8 @@ func (r *Rules) InflectFull(name FullName, gender Gender, inCase Case) (FullInfl
 			given:      cOptionalName(name.Given, pins),
 			patronymic: cOptionalName(name.Patronymic, pins),
 		}
-		return C.namecase_try_inflect_full(heap, &r.book, &input, cTag(gender), cTag(inCase), result)
+		numbers := C.namecase_VariantNumbers{surname: 1, given: 1, patronymic: 1}
+		return C.namecase_try_inflect_full(heap, &r.book, &input, cTag(gender), cTag(inCase), &numbers, result)
 	}, func() error {
 		form, review := goVerdict(result.verdict)
 		answer = FullInflection{

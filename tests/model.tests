@@ -2,7 +2,7 @@
 // letters, the rules often overlap and tie. The model calls nothing of the library's.
 
 import ../compiler
-import ../grammar { Case, Gender, Part, Role }
+import ../grammar { Case, Gender, Part, Role, VariantNumber }
 import ../inflection { Name, RecordedForm, inflect }
 import ../lookup { Query, base_names }
 
@@ -18,8 +18,11 @@ type Shape = ending | classed_exception | spelled_exception | hyphenated_excepti
 type Parts = List<Part> where 1 <= it.size <= 3
 type Genders = List<Gender> where 1 <= it.size <= 2
 
+type Variant { added: Piece, changes_stem: Bool }
+type Variants = List<Variant> where 1 <= it.size <= 3
+
 // What a line says of one case. Only a spelled-out exception can leave a case to other rules.
-type Cell { added: Piece, changes_stem: Bool, is_left_out: Bool }
+type Cell { variants: Variants, is_left_out: Bool }
 
 // A line may change the stem in two ways, one longer than the other.
 type Line {
@@ -58,11 +61,10 @@ fn Line.gives(self, case: Case) -> Bool {
     or @cells.all(cell => cell.is_left_out)
 }
 
-fn Line.form(self, word: Str, case: Case) -> Text {
-  cell = @cell(case)
-  if @shape == :spelled_exception { return "ц{spell(cell.added)}" }
+fn Line.form(self, word: Str, variant: Variant) -> Text {
+  if @shape == :spelled_exception { return "ц{spell(variant.added)}" }
   var stem: Text = word.trim_suffix(@nominative())
-  if cell.changes_stem {
+  if variant.changes_stem {
     (from, to) = @change
     if stem.ends_with("а{from.text}") {
       stem = stem.trim_suffix("а{from.text}") + to.text
@@ -71,7 +73,11 @@ fn Line.form(self, word: Str, case: Case) -> Text {
     }
   }
 
-  stem + spell(cell.added)
+  stem + spell(variant.added)
+}
+
+fn Line.forms(self, word: Str, case: Case) -> List<Text> {
+  @cell(case).variants.map(variant => @form(word, variant))
 }
 
 fn rule_file(lines: [Line]) -> Text {
@@ -81,14 +87,18 @@ fn rule_file(lines: [Line]) -> Text {
     text.add("change s{at}: {from.text}>{to.text}{to.text} а{from.text}>{to.text}\n")
 
     cells = line.cells.map(cell => {
-      if cell.changes_stem { "-{spell(cell.added)}+s{at}" } else { "-{spell(cell.added)}" }
+      endings = cell.variants.map(each => {
+        if each.changes_stem { "-{spell(each.added)}+s{at}" } else { "-{spell(each.added)}" }
+      })
+
+      endings.join("/")
     })
 
     text.add("class c{at} -{line.nominative()}: {cells.join(" ")}\n")
 
     parts = line.parts.map(part => part.name).join(",")
     scope = "{parts} {line.genders.map(gender => gender.name).join(",")}"
-    forms = columns.map(case => if line.gives(case) { line.form("", case) } else { "_" })
+    forms = columns.map(case => if line.gives(case) { line.forms("", case).join("/") } else { "_" })
     text.add(match line.shape {
       :ending => "ending {scope} -{line.pattern()}: c{at}\n"
       :spelled_exception => "exception {scope} {line.pattern()}: {forms.join(" ")}\n"
@@ -99,38 +109,55 @@ fn rule_file(lines: [Line]) -> Text {
   text
 }
 
-// The form of a name in small letters, or none if it needs review.
-fn model(lines: [Line], name: Str, role: Role) -> Text? {
-  if offers(lines, name, role) is [form] { form } else { none }
-}
+// What each of a word's best rules gives it, variant by variant.
+type Opinions = List<List<Text>>
 
-// The different forms that the best rules give.
-fn offers(lines: [Line], name: Str, role: Role) -> List<Text> {
-  if role.case == :nominative { return [name] }
+// A name that's inflected as a whole counts as one word.
+fn opinions_by_word(lines: [Line], name: Str, role: Role) -> List<Opinions> {
+  if role.case == :nominative { return [[[name]]] }
   own = lines.filter(line => {
     line.parts.has(role.part) and line.genders.has(role.gender) and line.gives(role.case)
   })
 
   exceptions = own.filter(line => line.shape != :ending and line.pattern() == name)
-  if not exceptions.is_empty() { return forms_by(exceptions, name, role.case) }
-
-  if name.cut('-') is (word, some(rest)) {
-    var forms = offers(lines, word, role)
-    for next in rest.split('-') {
-      forms = forms.flat_map(start => offers(lines, next, role).map(end => "{start}-{end}"))
-    }
-
-    return forms
+  if not exceptions.is_empty() { return [exceptions.map(line => line.forms(name, role.case))] }
+  if name.has('-') {
+    return name.split('-').list().flat_map(word => opinions_by_word(lines, word, role))
   }
 
   endings = own.filter(line => line.shape == :ending and name.ends_with(line.pattern()))
-  longest = endings.map(line => line.pattern().size).max() else return []
-  if name.char_count() < 2 { return [] }
-  forms_by(endings.filter(line => line.pattern().size == longest), name, role.case)
+  longest = endings.map(line => line.pattern().size).max() else return [[]]
+  if name.char_count() < 2 { return [[]] }
+  [endings.filter(line => line.pattern().size == longest).map(line => line.forms(name, role.case))]
 }
 
-fn forms_by(lines: [Line], word: Str, case: Case) -> List<Text> {
-  Set.of(lines.map(line => line.form(word, case))).keys()
+// The form of a name in small letters, or none if it needs review.
+fn model(lines: [Line], name: Str, role: Role, number: Int = 1) -> Text? {
+  var words = List<Text>()
+  for opinions in opinions_by_word(lines, name, role) {
+    usual = try shared_form(opinions, 1)
+    words.push(shared_form(opinions, number) else usual)
+  }
+
+  words.join("-")
+}
+
+fn shared_form(opinions: Opinions, number: Int) -> Text? {
+  if opinions.any(forms => forms.size < number) { return none }
+  if Set.of(opinions.map(forms => forms[number - 1])).keys() is [form] { form } else { none }
+}
+
+// The different forms that the best rules give.
+fn offers(lines: [Line], name: Str, role: Role) -> List<Text> {
+  words = opinions_by_word(lines, name, role)
+    .map(opinions => { Set.of(opinions.map(forms => forms[0])).keys() })
+
+  var forms = copy words[0]
+  for next in words[1..] {
+    forms = forms.flat_map(start => next.map(end => "{start}-{end}"))
+  }
+
+  forms
 }
 
 // Every word of up to three letters, alone and on either side of a hyphen, and a few of three
@@ -164,19 +191,21 @@ fn styled(text: Str, style: Style) -> Text {
 test "a name gets the model's form, in any capitals and any order of lines" (
   lines: Lines,
   role: Role,
+  number: VariantNumber,
   style: Style,
 ) {
   book = compiler.compile(rule_file(lines))
   reversed = compiler.compile(rule_file(lines.reversed()))
   for text in small_names() {
-    verdict = inflect(book, Name { text }, role).verdict
-    in_capitals = inflect(reversed, Name { text: capitals(text) }, role).verdict
-    mixed = inflect(book, Name { text: styled(text, style) }, role).verdict
-    if model(lines, text, role) is some(form) {
+    verdict = inflect(book, Name { text }, role, number).verdict
+    in_capitals = inflect(reversed, Name { text: capitals(text) }, role, number).verdict
+    mixed = inflect(book, Name { text: styled(text, style) }, role, number).verdict
+    if model(lines, text, role, number) is some(form) {
       expect verdict == :settled(form) and in_capitals == :settled(capitals(form))
       expect mixed is :settled(written) and small(written) == form
     } else {
       expect verdict is :review(_) and in_capitals is :review(_) and mixed is :review(_)
+      expect verdict == inflect(book, Name { text }, role).verdict
     }
   }
 }
