@@ -19,31 +19,31 @@ class adjective-aya -ая: -ої   -ій       -у    -ою  -ій       -ая
 class adjective-y   -ий: -ого  -ому      -ого  -им  -ому      -ий
 class adjective-i   -ій: -ього -ьому     -ього -ім  -ьому     -ій
 
-# A man's surname has the dative in -у and his given name in -ові, so that the two alternate.
-class hard          -:   -а -у -а -ом  -ові  -е
-class velar         -:   -а -у -а -ом  -ові  -у
-class mixed         -:   -а -у -а -ем  -еві  -у
-class soft-r        -:   -я -ю -я -ем  -еві  -ю
-class soft          -ь:  -я -ю -я -ем  -еві  -ю
-class iotated       -й:  -я -ю -я -єм  -єві  -ю
-class hard-o        -о:  -а -у -а -ом  -ові  -е
-class velar-o       -о:  -а -у -а -ом  -ові  -у
-class soft-o        -ьо: -я -ю -я -ьом -ьові -ю
-class possessive    -:   -а -у -а -им  -у    -е
+# A man's surname usually has the dative in -у and his given name in -ові, so that the two alternate.
+class hard          -:   -а -у/-ові  -а -ом  -ові  -е
+class velar         -:   -а -у/-ові  -а -ом  -ові  -у
+class mixed         -:   -а -у/-еві  -а -ем  -еві  -у
+class soft-r        -:   -я -ю/-еві  -я -ем  -еві  -ю
+class soft          -ь:  -я -ю/-еві  -я -ем  -еві  -ю
+class iotated       -й:  -я -ю/-єві  -я -єм  -єві  -ю
+class hard-o        -о:  -а -у/-ові  -а -ом  -ові  -е
+class velar-o       -о:  -а -у/-ові  -а -ом  -ові  -у
+class soft-o        -ьо: -я -ю/-ьові -я -ьом -ьові -ю
+class possessive    -:   -а -у       -а -им  -у    -е
 class possessive-iv -:   -а+open -у+open -а+open -им+open -у+open -е+open
-class fleeting-e    -ь:  -я+drop-e -ю+drop-e -я+drop-e -ем+drop-e -еві+drop-e -ю+drop-e
-class fleeting-o    -:   -а+drop-o -у+drop-o -а+drop-o -ом+drop-o -ові+drop-o -у+drop-o
-class patronymic    -:   -а -у -а -ем  -у    -у
+class fleeting-e    -ь:  -я+drop-e -ю+drop-e/-еві+drop-e -я+drop-e -ем+drop-e -еві+drop-e -ю+drop-e
+class fleeting-o    -:   -а+drop-o -у+drop-o/-ові+drop-o -а+drop-o -ом+drop-o -ові+drop-o -у+drop-o
+class patronymic    -:   -а -у/-еві  -а -ем  -у    -у
 
-class given-hard    -:  -а -ові -а -ом -ові -е
-class given-velar   -:  -а -ові -а -ом -ові -у
-class given-mixed   -:  -а -еві -а -ем -еві -у
-class given-soft-r  -:  -я -еві -я -ем -еві -ю
-class given-soft    -ь: -я -еві -я -ем -еві -ю
-class given-iotated -й: -я -єві -я -єм -єві -ю
-class given-hard-o  -о: -а -ові -а -ом -ові -е
-class given-velar-o -о: -а -ові -а -ом -ові -у
-class given-open    -:  -а+open -ові+open -а+open -ом+open -ові+open -е+open
+class given-hard    -:  -а -ові/-у -а -ом -ові -е
+class given-velar   -:  -а -ові/-у -а -ом -ові -у
+class given-mixed   -:  -а -еві/-у -а -ем -еві -у
+class given-soft-r  -:  -я -еві/-ю -я -ем -еві -ю
+class given-soft    -ь: -я -еві/-ю -я -ем -еві -ю
+class given-iotated -й: -я -єві/-ю -я -єм -єві -ю
+class given-hard-o  -о: -а -ові/-у -а -ом -ові -е
+class given-velar-o -о: -а -ові/-у -а -ом -ові -у
+class given-open    -:  -а+open -ові+open/-у+open -а+open -ом+open -ові+open -е+open
 
 # Names in -а and -я
 ending given         masculine,feminine -а: hard-a
@@ -101,7 +101,7 @@ ending surname masculine -о: hard-o
 ending surname masculine -ко -го -хо: velar-o
 ending surname masculine -ьо: soft-o
 ending surname masculine -е -є -и -і -у -ю -их: fixed
-exception surname masculine Швець: Шевця Шевцю Шевця Шевцем Шевцеві Шевцю
+exception surname masculine Швець: Шевця Шевцю/Шевцеві Шевця Шевцем Шевцеві Шевцю
 exception surname masculine Кара-Мурза: hard-a
 exception surname masculine,feminine Дюма Гюго: fixed
 

@@ -1,9 +1,12 @@
 // Cases that have more than one right form. All the names are men's.
 
 import ../compiler
-import ../grammar { Case, Part, Role }
+import ../full_name { FullInflection, FullName, VariantNumbers, inflect_full }
+import ../grammar { Case, Part, Role, VariantNumber }
 import ../inflection { Name, RecordedForm, inflect }
 import ../verdicts { Inflection }
+
+const sample: [u8] = embed "../rules/sample.rules"
 
 const one_class = """
   change soften: г>з
@@ -89,4 +92,70 @@ test "the reasons show the variant that was really used" {
     "Олегові: its ending -г is in class a, which turns -∅ into -ові",
     "Олегові: its ending -г is in class b, which turns -∅ into -ові",
   ]
+}
+
+fn datives(part: Part, text: Str) -> Text {
+  outcomes(answers(sample, Name { text }, part, :dative))
+}
+
+test datives {
+  :given, "Тарас"      => "Тарасові Тарасу Тарасові"
+  :given, "Олег"       => "Олегові Олегу Олегові"
+  :given, "Лукаш"      => "Лукашеві Лукашу Лукашеві"
+  :given, "Ігор"       => "Ігореві Ігорю Ігореві"
+  :given, "Василь"     => "Василеві Василю Василеві"
+  :given, "Андрій"     => "Андрієві Андрію Андрієві"
+  :given, "Петро"      => "Петрові Петру Петрові"
+  :given, "Марко"      => "Маркові Марку Маркові"
+  :given, "ФЕДІР"      => "ФЕДОРОВІ ФЕДОРУ ФЕДОРОВІ"
+  :given, "Лука"       => "Луці Луці Луці"
+  :patronymic, "Ілліч" => "Іллічу Іллічеві Іллічу"
+}
+
+test datives {
+  :surname, "Мороз"           => "Морозу Морозові Морозу"
+  :surname, "Гнатюк"          => "Гнатюку Гнатюкові Гнатюку"
+  :surname, "Ткач"            => "Ткачу Ткачеві Ткачу"
+  :surname, "Коваль"          => "Ковалю Ковалеві Ковалю"
+  :surname, "Гай"             => "Гаю Гаєві Гаю"
+  :surname, "Шило"            => "Шилу Шилові Шилу"
+  :surname, "Іваньо"          => "Іваню Іваньові Іваню"
+  :surname, "Кравець"         => "Кравцю Кравцеві Кравцю"
+  :surname, "Швець"           => "Шевцю Шевцеві Шевцю"
+  :surname, "Нечуй-Левицький" => "Нечую-Левицькому Нечуєві-Левицькому Нечую-Левицькому"
+  :surname, "Іванов"          => "Іванову Іванову Іванову"
+  :surname, "Литвин"          => "Литвину Литвину Литвину"
+}
+
+test "a review names the usual forms, whatever the number" {
+  for answer in answers(sample, Name { text: "Бондар" }, :surname, :dative) {
+    expect answer.verdict is :review(review)
+      and review.doubt == :disagreement
+      and review.message == "Бондар could be Бондару or Бондарю"
+  }
+}
+
+fn shevchenko(case: Case, numbers: VariantNumbers = VariantNumbers {}) -> FullInflection {
+  book = compiler.compile(sample) catch e { panic("{e.message}") }
+  name = FullName {
+    surname: Name { text: "Шевченко" },
+    given: Name { text: "Тарас" },
+    patronymic: Name { text: "Григорович" },
+  }
+
+  inflect_full(book, name, :masculine, case, numbers)
+}
+
+fn for_each_part(number: VariantNumber) -> VariantNumbers {
+  VariantNumbers { surname: number, given: number, patronymic: number }
+}
+
+test "each part of a full name has its own number" {
+  expect shevchenko(:dative).verdict == :settled("Шевченку Тарасові Григоровичу")
+  expect shevchenko(:dative, for_each_part(3)) == shevchenko(:dative)
+  expect shevchenko(:dative, VariantNumbers { given: 2 }).verdict
+    == :settled("Шевченку Тарасу Григоровичу")
+  expect shevchenko(:dative, for_each_part(2)).verdict
+    == :settled("Шевченкові Тарасу Григоровичеві")
+  expect shevchenko(:genitive, for_each_part(2)).verdict == :settled("Шевченка Тараса Григоровича")
 }
