@@ -120,24 +120,27 @@ fn departs(own: RecordedForm, name: Str, book: Rulebook, role: Role) -> Bool {
 
   rules = book.rules_for(Role { ..role, case: own.case })
   letters = spelling.tidy(name)
-  if rules.has_exception(spelling.key_of(letters)) {
-    return not offers(by_best_rules(rules, letters, 1), form)
-  }
+  if rules.has_exception(spelling.key_of(letters)) { return not offers(rules, letters).has(form) }
 
   // The combinations multiply, so each word is compared by itself.
-  choices = by_words(rules, letters, 1)
-  if choices.any(word => word.reasons.is_empty()) { return false }
+  choices = spelling.words_of(letters).map(word => offers(rules, word))
+  if choices.any(offered => offered.is_empty()) { return false }
   words = spelling.words_of(form)
   if words.size != choices.size { return true }
   for at, word in words {
-    if not offers(choices[at], word) { return true }
+    if not choices[at].has(word) { return true }
   }
 
   false
 }
 
-fn offers(choices: Inflection, likeness: [Char]) -> Bool {
-  choices.reasons.any(reason => spelling.likeness(reason.form) == likeness)
+// Returns the likeness of every variant of any of the word's best rules.
+fn offers(rules: RuleSet, word: [Char]) -> List<List<Char>> {
+  key = spelling.key_of(word)
+  best = rules.best_for(key)
+  if is_too_short(key, best) or has_stray_apostrophe(word, best) { return [] }
+
+  best.flat_map(rule => rule.variants.map(each => spelling.likeness(form_by(rule, each, word))))
 }
 
 fn as_nominative(letters: [Char]) -> Inflection {

@@ -147,10 +147,10 @@ fn shared_form(opinions: Opinions, number: Int) -> Text? {
   if Set.of(opinions.map(forms => forms[number - 1])).keys() is [form] { form } else { none }
 }
 
-// The different forms that the best rules give.
+// The different forms that any variants of the best rules give.
 fn offers(lines: [Line], name: Str, role: Role) -> List<Text> {
   words = opinions_by_word(lines, name, role)
-    .map(opinions => { Set.of(opinions.map(forms => forms[0])).keys() })
+    .map(opinions => { Set.of(opinions.flat_map(forms => forms)).keys() })
 
   var forms = copy words[0]
   for next in words[1..] {
@@ -231,6 +231,7 @@ fn Record.small_form(self, name: Str, offered: [Text]) -> Text {
 test "a case with no record is held up exactly if another's record isn't on offer" (
   lines: Lines,
   role: Role,
+  number: VariantNumber,
   records: Records,
 ) {
   book = compiler.compile(rule_file(lines))
@@ -244,8 +245,8 @@ test "a case with no record is held up exactly if another's record isn't on offe
       if form != "" and not offered.is_empty() and not offered.has(form) { departing.push(own) }
     }
 
-    without = inflect(book, Name { text }, role)
-    found = inflect(book, Name { text, recorded }, role)
+    without = inflect(book, Name { text }, role, number)
+    found = inflect(book, Name { text, recorded }, role, number)
     if role.case != :nominative and without.verdict is :settled(_) and departing is [first, ..] {
       expect found.verdict is :review(review)
         and review.doubt == :departing_record

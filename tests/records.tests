@@ -31,7 +31,7 @@ test surname {
   "Кіт", [(:genitive, "Кота")], :dative                                => "departing_record"
   "Кіт", [(:genitive, "Кота"), (:dative, "Коту")], :dative             => "Коту"
   "Кіт", [(:genitive, "Кіта"), (:genitive, "Кота")], :dative           => "departing_record"
-  "Шевченко", [(:dative, "Шевченкові")], :genitive                     => "departing_record"
+  "Шевченко", [(:dative, "Шевченкеві")], :genitive                     => "departing_record"
   "Литвин-Кравець", [(:instrumental, "Литвиним-Кравецем")], :genitive  => "departing_record"
   "Литвин-Кравець", [(:instrumental, "Литвиним")], :genitive           => "departing_record"
   "Литвин-Кравець", [(:instrumental, "Литвиним - Кравцем")], :genitive => "departing_record"

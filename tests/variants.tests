@@ -159,3 +159,26 @@ test "each part of a full name has its own number" {
     == :settled("Шевченкові Тарасу Григоровичеві")
   expect shevchenko(:genitive, for_each_part(2)).verdict == :settled("Шевченка Тараса Григоровича")
 }
+
+fn with_record(text: Str, case: Case, form: Str) -> Name {
+  Name { text, recorded: [RecordedForm { case, form }] }
+}
+
+fn beside_record(text: Str, recorded_case: Case, form: Str, case: Case) -> Text {
+  outcomes(answers(sample, with_record(text, recorded_case, form), :surname, case))
+}
+
+// A record may be a variant that no number gives.
+test beside_record {
+  "Шевченко", :dative, "Шевченкові", :genitive                => "Шевченка Шевченка Шевченка"
+  "Шевченко", :dative, "Шевченкові", :dative                  => "Шевченкові Шевченкові Шевченкові"
+  "Литвин", :dative, "Литвинові", :genitive                   => "Литвина Литвина Литвина"
+  "Швець", :dative, "ШЕВЦЕВІ", :genitive                      => "Шевця Шевця Шевця"
+  "Кравець-Шевченко", :dative, "Кравцеві-Шевченку", :genitive => "Кравця-Шевченка Кравця-Шевченка Кравця-Шевченка"
+  "Кіт", :genitive, "Кота", :dative                           => "departing_record departing_record departing_record"
+}
+
+test "a record may be a variant that the best rules disagree on" {
+  name = with_record("Олег", :locative, each("Олезі", "Олегі"))
+  expect outcomes(answers_with(second_class, name, :genitive)) == "Олега Олега Олега"
+}
