@@ -1,11 +1,11 @@
 // Puts one part of a name into a case.
 
 import unicode
-import ./grammar { Case, Role, VariantNumber }
+import ./grammar { Case, Role, VariantNumber, max_variants }
 import ./rulebook { Rulebook }
 import ./rules { Rule, RuleSet, Variant }
 import ./spelling
-import ./verdicts { Inflection, Reason, Review }
+import ./verdicts { Inflection, NumberedForm, Reason, Review }
 
 // How a person has had their own name written in one case.
 pub data RecordedForm { case: Case, form: Text }
@@ -44,7 +44,7 @@ export fn inflect(book: Rulebook, name: Name, role: Role, number: VariantNumber 
         and review.doubt == :departing_record
         and result.reasons == ruled.reasons
     } else {
-      result == ruled
+      result.verdict == ruled.verdict and result.reasons == ruled.reasons
     }
   }
 
@@ -63,20 +63,67 @@ export fn inflect(book: Rulebook, name: Name, role: Role, number: VariantNumber 
   }
 
   recorded = name.recorded.filter(own => own.case == role.case)
-  if not recorded.is_empty() { return by_record(name.text, recorded) }
+  if not recorded.is_empty() { return with_only_form(by_record(name.text, recorded)) }
   if is_blank(name.text) { return Inflection.in_doubt(:blank, "the name is blank") }
 
   letters = spelling.tidy(name.text)
-  if role.case == :nominative { return as_nominative(letters) }
+  if role.case == :nominative { return with_only_form(as_nominative(letters)) }
 
-  answer = by_rules(book.rules_for(role), letters, number)
-  if answer.verdict is :review(_) { return answer }
-  departing =
-    name.recorded.first_where(own => departs(own, name.text, book, role)) else return answer
+  rules = book.rules_for(role)
+  answer = by_rules(rules, letters, number)
+  :settled(form) = answer.verdict else return answer
+  departing = name.recorded.first_where(own => departs(own, name.text, book, role)) else {
+    forms = forms_by_rules(rules, letters, number, form)
+    return Inflection { ..answer, forms }
+  }
 
   text = spelling.text_of(letters)
   message = "the recorded {departing.case} {departing.form} departs from the rules for {text}"
   Inflection { ..answer, verdict: :review(Review { doubt: :departing_record, message }) }
+}
+
+// Lists the form of an answer that ignores the number.
+fn with_only_form(take answer: Inflection) -> Inflection {
+  :settled(form) = answer.verdict else return answer
+  only = NumberedForm { number: 1, form }
+  Inflection { ..answer, forms: [only] }
+}
+
+// Lists the forms of a name that the rules settle. The one that was asked for is already known.
+fn forms_by_rules(
+  rules: RuleSet,
+  name: [Char],
+  asked: VariantNumber,
+  asked_form: Str,
+) -> List<NumberedForm> {
+  var forms = List<NumberedForm>()
+  for number in 1..variant_count(rules, name) + 1 {
+    form: Text = if number == asked { asked_form } else { settled_form(rules, name, number) }
+    if not forms.any(listed => listed.form == form) { forms.push(NumberedForm { number, form }) }
+  }
+
+  forms
+}
+
+fn settled_form(rules: RuleSet, name: [Char], number: VariantNumber) -> Text {
+  :settled(form) = by_rules(rules, name, number).verdict
+    else panic("a number never changes whether a name is settled")
+  form
+}
+
+// Any higher number gives the name its usual form, so it needn't be tried.
+fn variant_count(rules: RuleSet, name: [Char]) -> VariantNumber {
+  if rules.has_exception(spelling.key_of(name)) { return shared_variant_count(rules, name) }
+
+  var count: VariantNumber = 1
+  for word in spelling.words_of(name) { count = max(count, shared_variant_count(rules, word)) }
+  count
+}
+
+fn shared_variant_count(rules: RuleSet, word: [Char]) -> VariantNumber {
+  var count: VariantNumber = max_variants
+  for rule in rules.best_for(spelling.key_of(word)) { count = min(count, rule.variants.size) }
+  count
 }
 
 spec fn is_undisputed(own: RecordedForm, recorded: [RecordedForm]) -> Bool {

@@ -1,5 +1,7 @@
 // What the library answers, and how several opinions or several words make one answer.
 
+import ./grammar { VariantNumber }
+
 // Where a form came from.
 pub type Source = recorded | nominative | exception | ending
 
@@ -12,8 +14,16 @@ pub type Doubt = disagreement | no_rule | stray_character | too_short | blank | 
 pub data Review { doubt: Doubt, message: Text }
 pub type Verdict = settled(Text) | review(Review)
 
+// A form, and the lowest number that gives it.
+pub data NumberedForm { number: VariantNumber, form: Text }
+
 // With a review, the reasons are the opinions that a reviewer can choose from, if there are any.
-pub data Inflection { verdict: Verdict, reasons: List<Reason> }
+pub data Inflection {
+  verdict: Verdict,
+  reasons: List<Reason>,
+  // The different forms that the numbers give, in order. It's empty until a whole part is settled.
+  forms: List<NumberedForm> = [],
+}
 
 pub fn Inflection.in_doubt(doubt: Doubt, message: Str) -> Inflection {
   Inflection { verdict: :review(Review { doubt, message }), reasons: [] }

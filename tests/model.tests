@@ -147,6 +147,12 @@ fn shared_form(opinions: Opinions, number: Int) -> Text? {
   if Set.of(opinions.map(forms => forms[number - 1])).keys() is [form] { form } else { none }
 }
 
+const all_numbers: List<Int> = [1, 2, 3]
+
+fn lowest_number(lines: [Line], name: Str, role: Role, form: Str) -> Int? {
+  all_numbers.filter(number => model(lines, name, role, number) == form).min()
+}
+
 // The different forms that any variants of the best rules give.
 fn offers(lines: [Line], name: Str, role: Role) -> List<Text> {
   words = opinions_by_word(lines, name, role)
@@ -207,6 +213,23 @@ test "a name gets the model's form, in any capitals and any order of lines" (
       expect verdict is :review(_) and in_capitals is :review(_) and mixed is :review(_)
       expect verdict == inflect(book, Name { text }, role).verdict
     }
+  }
+}
+
+test "a name lists the model's different forms, each with its lowest number" (
+  lines: Lines,
+  role: Role,
+  asked: VariantNumber,
+) {
+  book = compiler.compile(rule_file(lines))
+  for text in small_names() {
+    expected = all_numbers.filter_map(number => {
+      form = try model(lines, text, role, number)
+      if lowest_number(lines, text, role, form) == number { "{form} {number}" } else { none }
+    })
+
+    forms = inflect(book, Name { text }, role, asked).forms
+    expect forms.map(each => "{each.form} {each.number}") == expected
   }
 }
 

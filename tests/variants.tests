@@ -182,3 +182,40 @@ test "a record may be a variant that the best rules disagree on" {
   name = with_record("Олег", :locative, each("Олезі", "Олегі"))
   expect outcomes(answers_with(second_class, name, :genitive)) == "Олега Олега Олега"
 }
+
+fn listed(answer: Inflection) -> Text {
+  answer.forms.map(each => "{each.form} ({each.number})").join(", ")
+}
+
+// The list doesn't depend on the number that was asked for.
+fn lists(found: [Inflection]) -> List<Text> { Set.of(found.map(answer => listed(answer))).keys() }
+
+test "each part of a full name lists its forms" {
+  numbers = each(VariantNumbers {}, VariantNumbers { given: 2 }, for_each_part(2), for_each_part(3))
+  expect shevchenko(:dative, numbers).given.map(part => listed(part)) == "Тарасові (1), Тарасу (2)"
+  expect shevchenko(:genitive, numbers).given.map(part => listed(part)) == "Тараса (1)"
+}
+
+test "a form is listed once, with its lowest number" {
+  line = "exception given masculine Лев: _ Левові/Левові/Леву _ _ Левові/Леву/Леву _"
+  expect lists(answers_with(line, Name { text: "Лев" }, :dative)) == ["Левові (1), Леву (3)"]
+  expect lists(answers_with(line, Name { text: "Лев" }, :locative)) == ["Левові (1), Леву (2)"]
+  expect lists(answers_with(line, Name { text: "Олег-Лев" }, :dative))
+    == ["Олегові-Левові (1), Олегу-Левові (2), Олегові-Леву (3)"]
+}
+
+test "a recorded form and the nominative list only themselves" {
+  name = with_record("Шевченко", :dative, "Шевченкові")
+  expect lists(answers(sample, name, :surname, :dative)) == ["Шевченкові (1)"]
+  expect lists(answers(sample, name, :surname, :nominative)) == ["Шевченко (1)"]
+}
+
+test "a part in review lists no form" {
+  name = each(
+    Name { text: "Шевченко-Бондар" },
+    with_record("Кіт", :genitive, "Кота"),
+    with_record("Кіт", :dative, " "),
+  )
+
+  expect lists(answers(sample, name, :surname, :dative)) == [""]
+}
