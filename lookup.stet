@@ -1,7 +1,7 @@
 // Finds the names that an inflected form can have come from. The rules are run backward to make
 // guesses, and a guess is only kept if inflecting it gives the form again.
 
-import ./grammar { Case, Gender, Part, Role }
+import ./grammar { Case, Gender, Part, Role, VariantNumber, max_variants }
 import ./inflection { Name, inflect }
 import ./reversals { turns_into }
 import ./rulebook { Rulebook }
@@ -23,11 +23,12 @@ pub data Query {
   // that's on file takes the form too.
   on_file: List<Name> = [],
   // The bases of a hyphenated form's words multiply, so a short form could have billions. This is
-  // the most that are tried for one gender and case.
+  // the most that are tried for one gender, case and variant number.
   max_combinations: Limit,
 }
 
-pub data BaseName { name: Name, role: Role, reasons: List<Reason> }
+// `number` is the lowest that gives the form, and the reasons are that number's.
+pub data BaseName { name: Name, role: Role, number: VariantNumber, reasons: List<Reason> }
 
 // The form's words have more combinations of bases than the query's `max_combinations`.
 pub data TooManyCombinations { limit: Int }
@@ -43,7 +44,7 @@ export fn base_names(book: Rulebook, query: Query) -> List<BaseName>
     fails FormTooLong | TooManyCombinations {
   claim if succeeds {
     every base in result {
-      inflect(book, base.name, base.role).verdict == :settled(query.form)
+      inflect(book, base.name, base.role, base.number).verdict == :settled(query.form)
     }
   }
 
@@ -70,9 +71,8 @@ export fn base_names(book: Rulebook, query: Query) -> List<BaseName>
       every name: Name {
         if is_asked_for(role, query)
             and must_be_tried(book, name, role, query)
-            and inflect(book, name, role) returns back
-            and back.verdict == :settled(query.form) {
-          result.has(BaseName { name, role, reasons: back.reasons })
+            and as_base(book, name, role, query.form) returns some(base) {
+          result.has(base)
         }
       }
     }
@@ -90,9 +90,8 @@ export fn base_names(book: Rulebook, query: Query) -> List<BaseName>
     invariant every done in asked[..at] {
       every name: Name {
         if must_be_tried(book, name, done, query)
-            and inflect(book, name, done) returns back
-            and back.verdict == :settled(query.form) {
-          found.has(BaseName { name, role: done, reasons: back.reasons })
+            and as_base(book, name, done, query.form) returns some(base) {
+          found.has(base)
         }
       }
     }
@@ -113,24 +112,27 @@ fn inflecting_back(
   claim every base in result {
     base.role == role
       and names.has(base.name)
-      and inflect(book, base.name, role).verdict == :settled(form)
+      and inflect(book, base.name, role, base.number).verdict == :settled(form)
   }
 
   claim every name in names {
-    if inflect(book, name, role) returns back and back.verdict == :settled(form) {
-      result.has(BaseName { name, role, reasons: back.reasons })
-    }
+    if as_base(book, name, role, form) returns some(base) { result.has(base) }
   }
 
   var found = List<BaseName>()
   for name in take names {
-    back = inflect(book, name, role)
-    if back.verdict is :settled(given) and given == form {
-      found.push(BaseName { name, role, reasons: back.reasons })
-    }
+    if as_base(book, name, role, form) is some(base) { found.push(base) }
   }
 
   found
+}
+
+// Returns none unless some number gives `name` exactly this form.
+fn as_base(book: Rulebook, take name: Name, role: Role, form: Str) -> BaseName? {
+  usual = inflect(book, name, role)
+  number = (try usual.forms.first_where(each => each.form == form)).number
+  reasons = if number == 1 { take usual.reasons } else { inflect(book, name, role, number).reasons }
+  BaseName { name, role, number, reasons }
 }
 
 spec fn is_asked_for(role: Role, query: Query) -> Bool {
@@ -164,8 +166,9 @@ spec fn is_overruled(book: Rulebook, likeness: [Char], role: Role, query: Query)
 spec fn takes_form_like(book: Rulebook, name: Name, role: Role, form: Str) -> Bool {
   opaque
 
-  inflect(book, name, role).verdict is :settled(own)
-    and spelling.likeness(own) == spelling.likeness(form)
+  any own in inflect(book, name, role).forms {
+    spelling.likeness(own.form) == spelling.likeness(form)
+  }
 }
 
 spec fn suits_namesakes(book: Rulebook, name: Name, role: Role, query: Query) -> Bool {
@@ -281,8 +284,8 @@ fn overruled_among(
     if not guessed.has(likeness) { continue }
 
     on_file.add(likeness)
-    if inflect(book, filed, role).verdict is :settled(form)
-        and spelling.likeness(form) == spelling.likeness(query.form) {
+    forms = inflect(book, filed, role).forms
+    if forms.any(own => spelling.likeness(own.form) == spelling.likeness(query.form)) {
       agreeing.add(likeness)
     }
   }
@@ -308,27 +311,54 @@ fn guesses(book: Rulebook, form: Str, role: Role) -> List<Text> {
   keys.map(key => spelling.respell(key, letters))
 }
 
-// Returns each way to choose a base for every word of the form.
+// A base of one word of a form, and all the numbers that turn it into that word.
+type WordBase { text: Text, numbers: List<VariantNumber> }
+
+// Returns each way to choose a base for every word of the form, such that one number suits them
+// all.
 fn word_combinations(book: Rulebook, query: Query, role: Role) -> List<Text> {
-  choices = query.form.split('-').map(word => word_bases(book, word, role))
+  words = query.form.split('-').map(word => word_bases(book, word, role))
+
+  // The numbers often leave the same choices, which are only combined once.
+  var different = List<List<List<Text>>>()
+  for number in 1..=max_variants {
+    different.push_unique(words.map(bases => bases_for(bases, number)))
+  }
+
+  different.flat_map(choices => combinations(choices, query.max_combinations))
+}
+
+fn word_bases(book: Rulebook, word: Str, role: Role) -> List<WordBase> {
+  guesses(book, word, role).filter_map(text => {
+    name = Name { text }
+    forms = inflect(book, name, role).forms
+    if not forms.any(each => each.form == word) { return none }
+
+    var numbers = List<VariantNumber>()
+    for number in 1..=max_variants {
+      if forms.size == 1 or inflect(book, name, role, number).verdict == :settled(word) {
+        numbers.push(number)
+      }
+    }
+
+    WordBase { text, numbers }
+  })
+}
+
+fn bases_for(bases: [WordBase], number: VariantNumber) -> List<Text> {
+  bases.filter_map(base => if base.numbers.has(number) { base.text } else { none })
+}
+
+fn combinations(choices: [List<Text>], limit: Limit) -> List<Text> {
   if choices.any(bases => bases.is_empty()) { return [] }
 
   var count = 1
   for bases in choices {
-    if count > query.max_combinations / bases.size {
-      fail TooManyCombinations { limit: query.max_combinations }
-    }
-
+    if count > limit / bases.size { fail TooManyCombinations { limit } }
     count *= bases.size
   }
 
   List.filled_by(count, number => combination(choices, number))
-}
-
-fn word_bases(book: Rulebook, word: Str, role: Role) -> List<Text> {
-  guesses(book, word, role).filter(text => {
-    inflect(book, Name { text }, role).verdict is :settled(form) and form == word
-  })
 }
 
 // Reads `number` as one digit for each word, which picks that word's base.

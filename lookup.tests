@@ -185,3 +185,81 @@ test "a form's length is in code points as it's given, whatever tidying would le
 }
 
 expect surnames("Петренка-".repeat(80) + "Гнатюка", :genitive) fails FormTooLong { limit: 200 }
+
+// Each base has its number, and a * if it has records.
+fn numbered(found: [BaseName]) -> List<Text> {
+  found.map(base => "{base.name.text}{"*".repeat(base.name.recorded.size)} {base.number}")
+}
+
+fn mans_given(form: Str, case: Case) -> Query { Query { ..mans_surname(form, case), part: :given } }
+
+fn beside_taras(record: (Case, Str)?, dative: Str) -> Text {
+  var query = mans_given(dative, :dative)
+  if record is some((case, form)) { query.on_file.push(on_file("Тарас", case, form)) }
+  numbered(search(query)).join(", ")
+}
+
+test beside_taras {
+  none, "Тарасу"                  => "Тарас 2, Тарасо 2"
+  none, "Тарасові"                => "Тарас 1, Тарасо 1, Тарасова 1, Тарасовя 1"
+  (:dative, "Тарасові"), "Тарасу" => "Тарасо 2"
+  (:dative, "Тарасові"), "ТАРАСУ" => "ТАРАСО 2"
+  (:dative, "Тарасу"), "Тарасу"   => "Тарас* 1, Тарасо 2"
+  (:dative, "Тарасу"), "ТАРАСУ"   => "ТАРАС 2, ТАРАСО 2"
+  (:genitive, "Тараса"), "Тарасу" => "Тарас* 2, Тарасо 2"
+  (:genitive, "Тараса"), "ТАРАСУ" => "ТАРАС 2, ТАРАСО 2"
+}
+
+// The number of each entry that a lookup of `dative` has for this surname.
+fn numbers_of(surname: Str, dative: Str) -> List<Int> {
+  search(mans_surname(dative, :dative))
+    .filter(base => base.name.text == surname)
+    .map(base => base.number)
+}
+
+test numbers_of {
+  "Литвин", "Литвину"                       => [1]
+  "Литвин", "Литвинові"                     => []
+  "Швець", "Шевцеві"                        => [2]
+  "Кравець-Шевченко", "Кравцеві-Шевченкові" => [2]
+  "Кравець-Шевченко", "Кравцеві-Шевченку"   => []
+  "Нечуй-Левицький", "Нечуєві-Левицькому"   => [2]
+}
+
+test "a third variant leads back to its base, unless an exception overrules it" {
+  rule_file = """
+    change soften: г>з
+    class a -: -а -ові/-у -а -ом -ові/-у/-і+soften -у
+    ending given masculine -г: a
+    """
+
+  query = mans_given("Олезі", :locative)
+  expect numbered(base_names(compiler.compile(rule_file), query)) == ["Олег 3"]
+
+  exception = "exception given masculine Олег: _ _ _ _ Олегові Олеже/Олегу"
+  expect base_names(compiler.compile("{rule_file}\n{exception}"), query).is_empty()
+}
+
+test "the limit on combinations applies to each number by itself" {
+  book = compiler.compile("""
+    exception given masculine Ян: _ Яну/Янові _ _ _ _
+    exception given masculine Яно: _ Янові/Яну _ _ _ _
+    exception given masculine Яне: _ Яневі/Яну _ _ _ _
+    """)
+
+  query = mans_given("Яну-Яну", :dative)
+  expect numbered(base_names(book, Query { ..query, max_combinations: 4 }))
+    == ["Ян-Ян 1", "Яне-Яне 2", "Яне-Яно 2", "Яно-Яне 2", "Яно-Яно 2"]
+  expect base_names(book, Query { ..query, max_combinations: 3 }) fails TooManyCombinations {
+    limit: 3,
+  }
+}
+
+test "a hyphenated form is found by a number that isn't the lowest for any of its words" {
+  book = compiler.compile("""
+    exception given masculine Ян: _ Янові/Яну/Яну _ _ _ _
+    exception given masculine Лев: _ Левові/Леву _ _ _ _
+    """)
+
+  expect numbered(base_names(book, mans_given("Яну-Левові", :dative))) == ["Ян-Лев 3"]
+}

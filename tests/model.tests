@@ -285,13 +285,21 @@ fn query_for(form: Str, role: Role) -> Query {
   Query { form, part: role.part, gender: role.gender, case: role.case, max_combinations: 9999 }
 }
 
-test "a form's bases are the names that the model inflects to it" (lines: Lines, role: Role) {
+test "a form's bases are the names that the model inflects to it" (
+  lines: Lines,
+  role: Role,
+  number: VariantNumber,
+) {
   book = compiler.compile(rule_file(lines))
   for text in small_names() {
-    form = model(lines, text, role) else continue
-    bases = base_names(book, query_for(form, role)).map(base => base.name.text)
+    form = model(lines, text, role, number) else continue
+    found = base_names(book, query_for(form, role))
+    bases = found.map(base => base.name.text)
     expect bases.has(text) and Set.of(bases).size == bases.size and bases.is_sorted()
-    expect bases.all(base => model(lines, base, role) == form)
+    for base in found {
+      expect lowest_number(lines, base.name.text, role, form) == base.number
+      expect base.reasons == inflect(book, base.name, role, base.number).reasons
+    }
   }
 }
 
@@ -299,12 +307,13 @@ test "a form's bases are the names that the model inflects to it" (lines: Lines,
 test "a name in any capitals is among the bases of its form" (
   lines: Lines,
   role: Role,
+  number: VariantNumber,
   style: Style,
 ) {
   book = compiler.compile(rule_file(lines))
   for text in small_names() {
     for written in [capitals(text), styled(text, style)] {
-      :settled(form) = inflect(book, Name { text: written }, role).verdict else continue
+      :settled(form) = inflect(book, Name { text: written }, role, number).verdict else continue
       expect base_names(book, query_for(form, role)).any(base => small(base.name.text) == text)
     }
   }
