@@ -26,6 +26,9 @@ var _ string
 // ErrClosed is the error for a call on Rules that have been closed.
 var ErrClosed = errors.New("namecase: the rules are closed")
 
+// ErrVariantNumber is the error for a variant number that isn't from 1 to MaxVariants.
+var ErrVariantNumber = fmt.Errorf("namecase: a variant number has to be from 1 to %d", MaxVariants)
+
 // Rules is a compiled rule file. Any number of goroutines may use it at once.
 type Rules struct {
 	mutex sync.RWMutex     // Calls share it, so Close waits for them.
@@ -64,13 +67,23 @@ func (r *Rules) Close() {
 // Inflect puts one part of a name into a case. If a person has to decide, the error is a *Review,
 // and the Inflection has the reasoning but no Form.
 func (r *Rules) Inflect(name Name, part Part, gender Gender, inCase Case) (Inflection, error) {
+	return r.InflectVariant(name, part, gender, inCase, 1)
+}
+
+// InflectVariant is Inflect with a variant number. A word whose best rules don't all give the same
+// variant of that number takes its usual form.
+func (r *Rules) InflectVariant(name Name, part Part, gender Gender, inCase Case, number int) (Inflection, error) {
+	if !isVariantNumber(number) {
+		return Inflection{}, ErrVariantNumber
+	}
+
 	var answer Inflection
 	result := newInC[C.namecase_Inflection]()
 	defer C.free(unsafe.Pointer(result))
 	err := r.call(func(heap *C.namecase_Heap, pins *runtime.Pinner) C.namecase_TryStatus {
 		input := cName(name, pins)
 		role := C.namecase_Role{part: cTag(part), gender: cTag(gender), case_: cTag(inCase)}
-		return C.namecase_try_inflect(heap, &r.book, &input, &role, 1, result)
+		return C.namecase_try_inflect(heap, &r.book, &input, &role, C.int64_t(number), result)
 	}, func() error {
 		answer = goInflection(*result)
 		return asError(answer.Review)
@@ -81,6 +94,16 @@ func (r *Rules) Inflect(name Name, part Part, gender Gender, inCase Case) (Infle
 // InflectFull puts a full name into a case, as surname, given name and patronymic. If a person has
 // to decide on any part, the error is the first *Review, and only the parts are filled in.
 func (r *Rules) InflectFull(name FullName, gender Gender, inCase Case) (FullInflection, error) {
+	return r.InflectFullVariants(name, gender, inCase, Variants{})
+}
+
+// InflectFullVariants is InflectFull with a variant number for each part.
+func (r *Rules) InflectFullVariants(name FullName, gender Gender, inCase Case, variants Variants) (FullInflection, error) {
+	surname, given, patronymic := cmp.Or(variants.Surname, 1), cmp.Or(variants.Given, 1), cmp.Or(variants.Patronymic, 1)
+	if !isVariantNumber(surname) || !isVariantNumber(given) || !isVariantNumber(patronymic) {
+		return FullInflection{}, ErrVariantNumber
+	}
+
 	var answer FullInflection
 	result := newInC[C.namecase_FullInflection]()
 	defer C.free(unsafe.Pointer(result))
@@ -90,7 +113,11 @@ func (r *Rules) InflectFull(name FullName, gender Gender, inCase Case) (FullInfl
 			given:      cOptionalName(name.Given, pins),
 			patronymic: cOptionalName(name.Patronymic, pins),
 		}
-		numbers := C.namecase_VariantNumbers{surname: 1, given: 1, patronymic: 1}
+		numbers := C.namecase_VariantNumbers{
+			surname:    C.int64_t(surname),
+			given:      C.int64_t(given),
+			patronymic: C.int64_t(patronymic),
+		}
 		return C.namecase_try_inflect_full(heap, &r.book, &input, cTag(gender), cTag(inCase), &numbers, result)
 	}, func() error {
 		form, review := goVerdict(result.verdict)
@@ -104,6 +131,8 @@ func (r *Rules) InflectFull(name FullName, gender Gender, inCase Case) (FullInfl
 	})
 	return answer, err
 }
+
+func isVariantNumber(number int) bool { return 1 <= number && number <= MaxVariants }
 
 // BaseNames lists the names that inflect to exactly the query's form, by gender, case and text.
 // A query that's too large is a *FormTooLong or a *TooManyCombinations.
@@ -292,7 +321,12 @@ func goVerdict(verdict C.namecase_Verdict) (string, *Review) {
 func goInflection(inflection C.namecase_Inflection) Inflection {
 	form, review := goVerdict(inflection.verdict)
 	reasons := goList(inflection.reasons.data, inflection.reasons.size, goReason)
-	return Inflection{Form: form, Review: review, Reasons: reasons}
+	forms := goList(inflection.forms.data, inflection.forms.size, goNumberedForm)
+	return Inflection{Form: form, Review: review, Reasons: reasons, Forms: forms}
+}
+
+func goNumberedForm(listed C.namecase_NumberedForm) NumberedForm {
+	return NumberedForm{Number: int(listed.number), Form: goString(listed.form)}
 }
 
 // This takes a pointer, since copying a none would bring its unset value into Go's memory.
@@ -314,6 +348,7 @@ func goBaseName(base C.namecase_BaseName) BaseName {
 		Name:    Name{Text: goString(base.name.text), Recorded: recorded},
 		Gender:  Gender(base.role.gender + 1),
 		Case:    Case(base.role.case_ + 1),
+		Number:  int(base.number),
 		Reasons: goList(base.reasons.data, base.reasons.size, goReason),
 	}
 }

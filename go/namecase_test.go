@@ -71,7 +71,8 @@ func TestEverySource(t *testing.T) {
 	} {
 		got, err := rules.Inflect(test.name, Given, Feminine, test.inCase)
 		expect(t, err, nil)
-		expect(t, got, Inflection{Form: test.want.Form, Reasons: []Reason{test.want}})
+		forms := []NumberedForm{{1, test.want.Form}}
+		expect(t, got, Inflection{Form: test.want.Form, Reasons: []Reason{test.want}, Forms: forms})
 	}
 }
 
@@ -184,8 +185,10 @@ func TestBaseNames(t *testing.T) {
 		expect(t, err, nil)
 		for i, base := range got {
 			back, _ := rules.Inflect(base.Name, test.query.Part, base.Gender, base.Case)
-			expect(t, back, Inflection{Form: test.query.Form, Reasons: base.Reasons})
-			got[i].Reasons = nil
+			forms := []NumberedForm{{1, test.query.Form}}
+			expect(t, back, Inflection{Form: test.query.Form, Reasons: base.Reasons, Forms: forms})
+			expect(t, base.Number, 1)
+			got[i].Reasons, got[i].Number = nil, 0
 		}
 		expect(t, got, test.want)
 	}

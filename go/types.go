@@ -66,6 +66,14 @@ type FullName struct {
 	Surname, Given, Patronymic Name
 }
 
+// MaxVariants is the most right forms that a case can have. They're numbered from 1, the usual one.
+const MaxVariants = 3
+
+// Variants has a variant number for each part of a full name. A part that's left zero gets 1.
+type Variants struct {
+	Surname, Given, Patronymic int
+}
+
 // A Source is where a form came from.
 type Source string
 
@@ -98,6 +106,13 @@ type Inflection struct {
 	Form    string
 	Review  *Review
 	Reasons []Reason
+	Forms   []NumberedForm // The different forms that the numbers give, in order. None with a Review.
+}
+
+// A NumberedForm is a form, and the lowest variant number that gives it.
+type NumberedForm struct {
+	Number int
+	Form   string
 }
 
 // A FullInflection has a Form only if every part is settled. A part that's missing is nil.
@@ -150,15 +165,17 @@ type Query struct {
 	OnFile []Name
 
 	// The bases of a hyphenated form's words multiply, so a short form could have billions. This is
-	// the most that are tried for one gender and case. It can't be negative.
+	// the most that are tried for one gender, case and variant number. It can't be negative.
 	MaxCombinations int
 }
 
-// A BaseName is a name that Inflect turns into exactly the query's form, for this gender and case.
+// A BaseName is a name that InflectVariant turns into exactly the query's form, for this gender, case
+// and number.
 type BaseName struct {
 	Name    Name
 	Gender  Gender
 	Case    Case
+	Number  int // The lowest variant number that gives the form.
 	Reasons []Reason
 }
 
