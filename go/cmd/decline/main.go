@@ -15,6 +15,7 @@ import (
 
 const usage = `usage: decline RULES inflect -gender G -case C [-surname S] [-given G] [-patronymic P]
                [-recorded-surname FORM] [-recorded-given FORM] [-recorded-patronymic FORM]
+               [-variant-surname N] [-variant-given N] [-variant-patronymic N]
        decline RULES bases -part P -form FORM [-gender G] [-case C] [-max-combinations N]`
 
 func main() { os.Exit(run(os.Args[1:], os.Stdout, os.Stderr)) }
@@ -60,11 +61,15 @@ func dispatch(args []string, out io.Writer) error {
 
 func inflect(rules *namecase.Rules, args []string, out io.Writer) error {
 	var name namecase.FullName
+	var variants namecase.Variants
 	var gender namecase.Gender
 	var inCase namecase.Case
 	var flags flag.FlagSet
 	flags.Func("gender", "", choice(&gender, namecase.Feminine))
 	flags.Func("case", "", choice(&inCase, namecase.Vocative))
+	flags.Func("variant-surname", "", choice(&variants.Surname, namecase.MaxVariants))
+	flags.Func("variant-given", "", choice(&variants.Given, namecase.MaxVariants))
+	flags.Func("variant-patronymic", "", choice(&variants.Patronymic, namecase.MaxVariants))
 	parts := map[string]*namecase.Name{"surname": &name.Surname, "given": &name.Given, "patronymic": &name.Patronymic}
 	for label, part := range parts {
 		flags.StringVar(&part.Text, label, "", "")
@@ -85,13 +90,14 @@ func inflect(rules *namecase.Rules, args []string, out io.Writer) error {
 		}
 	}
 
-	result, err := rules.InflectFull(name, gender, inCase)
+	result, err := rules.InflectFullVariants(name, gender, inCase, variants)
 	if err == nil {
 		fmt.Fprintln(out, result.Form)
 	}
 	for _, part := range []*namecase.Inflection{result.Surname, result.Given, result.Patronymic} {
 		if part != nil {
 			printReasons(out, part.Reasons)
+			printOtherForms(out, part)
 		}
 	}
 	return err
@@ -114,7 +120,11 @@ func bases(rules *namecase.Rules, args []string, out io.Writer) error {
 
 	found, err := rules.BaseNames(query)
 	for _, base := range found {
-		fmt.Fprintf(out, "%s (%s, %s)\n", base.Name.Text, base.Gender, base.Case)
+		variant := ""
+		if base.Number != 1 {
+			variant = fmt.Sprintf(", variant %d", base.Number)
+		}
+		fmt.Fprintf(out, "%s (%s, %s%s)\n", base.Name.Text, base.Gender, base.Case, variant)
 		printReasons(out, base.Reasons)
 	}
 	return err
@@ -123,6 +133,14 @@ func bases(rules *namecase.Rules, args []string, out io.Writer) error {
 func printReasons(out io.Writer, reasons []namecase.Reason) {
 	for _, reason := range reasons {
 		fmt.Fprintln(out, " ", reason)
+	}
+}
+
+func printOtherForms(out io.Writer, part *namecase.Inflection) {
+	for _, other := range part.Forms {
+		if other.Form != part.Form {
+			fmt.Fprintf(out, "    or %s (variant %d)\n", other.Form, other.Number)
+		}
 	}
 }
 
@@ -137,8 +155,8 @@ func parse(flags *flag.FlagSet, args []string) error {
 	return nil
 }
 
-// choice reads a flag that names one of the constants from 1 to last.
-func choice[T ~uint8](target *T, last T) func(string) error {
+// choice reads a flag that names one of the values from 1 to last.
+func choice[T ~uint8 | int](target *T, last T) func(string) error {
 	return func(word string) error {
 		var all []T
 		for value := T(1); value <= last; value++ {

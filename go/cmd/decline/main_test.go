@@ -26,6 +26,29 @@ func TestRun(t *testing.T) {
 Ольга (feminine, instrumental)
   Ольга → Ольгою: its ending -а is in class a, which turns -а into -ою (line 4)
 `, ""},
+		{"inflect -gender masculine -case locative -surname Стог -given Олег -variant-given 3", 0, `Стогові Олезі
+  Стог → Стогові: its ending -г is in class b, which turns -∅ into -ові (line 7)
+    or Стогу (variant 2)
+    or Стозі (variant 3)
+  Олег → Олезі: its ending -г is in class b, which turns -∅ into -і, and the stem change soften turns г into з (line 7)
+    or Олегові (variant 1)
+    or Олегу (variant 2)
+`, ""},
+		{"inflect -gender masculine -case dative -surname Стог -variant-surname 2", 0, `Стогу
+  Стог → Стогу: its ending -г is in class b, which turns -∅ into -у (line 7)
+    or Стогові (variant 1)
+`, ""},
+		{"inflect -gender masculine -case dative -patronymic Бег -variant-patronymic 2", 0, `Бегу
+  Бег → Бегу: its ending -г is in class b, which turns -∅ into -у (line 7)
+    or Бегові (variant 1)
+`, ""},
+		{"inflect -gender masculine -case dative -given Олег -variant-given 4", 1, "",
+			"invalid value \"4\" for flag -variant-given: expected one of [1 2 3]\n" + usage + "\n"},
+		{"inflect -gender masculine -case dative -given Олег -variant-given 0", 1, "",
+			"invalid value \"0\" for flag -variant-given: expected one of [1 2 3]\n" + usage + "\n"},
+		{"bases -part given -gender masculine -case locative -form Олезі", 0, `Олег (masculine, locative, variant 3)
+  Олег → Олезі: its ending -г is in class b, which turns -∅ into -і, and the stem change soften turns г into з (line 7)
+`, ""},
 		{"bases -part given -case dative -form Ользі-Ользі -max-combinations 3", 1, "",
 			"the form's words have more than 3 combinations of bases (MaxCombinations)\n"},
 		{"bases -part given -form " + strings.Repeat("а", 201), 1, "",
