@@ -113,7 +113,7 @@ fn settled_form(rules: RuleSet, name: [Char], number: VariantNumber) -> Text {
 
 // Any higher number gives the name its usual form, so it needn't be tried.
 fn variant_count(rules: RuleSet, name: [Char]) -> VariantNumber {
-  if rules.has_exception(spelling.key_of(name)) { return shared_variant_count(rules, name) }
+  if is_one_word(rules, name) { return shared_variant_count(rules, name) }
 
   var count: VariantNumber = 1
   for word in spelling.words_of(name) { count = max(count, shared_variant_count(rules, word)) }
@@ -222,11 +222,15 @@ fn by_rules(rules: RuleSet, name: [Char], number: VariantNumber) -> Inflection {
     return Inflection.in_doubt(:stray_character, message)
   }
 
-  // An exception for a whole hyphenated name comes before any rule for its words.
-  if rules.has_exception(spelling.key_of(name)) { return by_best_rules(rules, name, number) }
+  if is_one_word(rules, name) { return by_best_rules(rules, name, number) }
 
   words = by_words(rules, name, number)
   Inflection { verdict: verdicts.join(words, "-"), reasons: words.flat_map(word => word.reasons) }
+}
+
+// An exception for a whole hyphenated name comes before any rule for its words.
+fn is_one_word(rules: RuleSet, name: [Char]) -> Bool {
+  not name.has('-') or rules.has_exception(spelling.key_of(name))
 }
 
 fn by_words(rules: RuleSet, name: [Char], number: VariantNumber) -> List<Inflection> {

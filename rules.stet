@@ -147,7 +147,9 @@ pub fn RuleSet.has_exception(self, name: [Char]) -> Bool {
 }
 
 // Returns the rules that match `word` and that no other matching rule beats.
-pub fn RuleSet.best_for(self, word: [Char]) -> List<Rule> {
+pub fn RuleSet.best_for(self, word: [Char]) -> [Rule] {
+  from self
+
   claim every rule: Rule { result.has(rule) == @is_best(rule, word) }
   claim every rule in result { @has(rule) and matches(rule, word) }
   claim every other: Rule {
