@@ -1,11 +1,13 @@
 // Puts one part of a name into a case.
 
+part proofs/inflection
+
 import unicode
 import ./grammar { Case, Role, VariantNumber, max_variants }
 import ./rulebook { Rulebook }
 import ./rules { Rule, RuleSet, Variant }
 import ./spelling
-import ./verdicts { Inflection, NumberedForm, Reason, Review }
+import ./verdicts { Inflection, NumberedForm, Reason, Review, Verdict }
 
 // How a person has had their own name written in one case.
 pub data RecordedForm { case: Case, form: Text }
@@ -62,6 +64,8 @@ export fn inflect(book: Rulebook, name: Name, role: Role, number: VariantNumber 
     }
   }
 
+  claim are_distinct_and_in_order(result.forms)
+
   recorded = name.recorded.filter(own => own.case == role.case)
   if not recorded.is_empty() { return with_only_form(by_record(name.text, recorded)) }
   if is_blank(name.text) { return Inflection.in_doubt(:blank, "the name is blank") }
@@ -82,6 +86,56 @@ export fn inflect(book: Rulebook, name: Name, role: Role, number: VariantNumber 
   Inflection { ..answer, verdict: :review(Review { doubt: :departing_record, message }) }
 }
 
+// Choosing a variant never changes whether a name goes to review, or the doubt and the message.
+pub proof fn review_ignores_number(
+  book: Rulebook,
+  name: Name,
+  role: Role,
+  one: VariantNumber,
+  other: VariantNumber,
+) {
+  claim if inflect(book, name, role, one) returns first
+      and inflect(book, name, role, other) returns second
+      and first.verdict is :review(_) {
+    second.verdict == first.verdict
+  }
+
+  rules_review_alike(book.rules_for(role), spelling.tidy(name.text), one, other)
+  rules_review_alike(book.rules_for(role), spelling.tidy(name.text), other, one)
+}
+
+// Whichever number was asked for, the list has the form that `number` gives, with that number or a
+// lower one, and has no other form with that number.
+pub proof fn forms_are_listed(
+  book: Rulebook,
+  name: Name,
+  role: Role,
+  asked: VariantNumber,
+  number: VariantNumber,
+) {
+  claim if inflect(book, name, role, asked) returns listing
+      and inflect(book, name, role, number) returns answer {
+    is_listed(listing.forms, number, answer.verdict)
+  }
+
+  review_ignores_number(book, name, role, asked, number)
+  review_ignores_number(book, name, role, number, asked)
+}
+
+pub spec fn is_listed(forms: [NumberedForm], number: Int, verdict: Verdict) -> Bool {
+  :settled(form) = verdict else return forms.size == 0
+  (any listed in forms { listed.form == form and listed.number <= number })
+    and every listed in forms { listed.number != number or listed.form == form }
+}
+
+pub spec fn are_distinct_and_in_order(forms: [NumberedForm]) -> Bool {
+  every later in 0..forms.size {
+    every at in 0..later {
+      forms[at].number < forms[later].number and forms[at].form != forms[later].form
+    }
+  }
+}
+
 // Lists the form of an answer that ignores the number.
 fn with_only_form(take answer: Inflection) -> Inflection {
   :settled(form) = answer.verdict else return answer
@@ -96,8 +150,25 @@ fn forms_by_rules(
   asked: VariantNumber,
   asked_form: Str,
 ) -> List<NumberedForm> {
+  proved require by_rules(rules, name, asked) returns _
+  proved require by_rules(rules, name, asked).verdict == :settled(asked_form)
+
+  claim are_distinct_and_in_order(result)
+  claim every each: VariantNumber {
+    if by_rules(rules, name, each) returns answer { is_listed(result, each, answer.verdict) }
+  } by {
+    higher_gives_usual(rules, name, each)
+  }
+
   var forms = List<NumberedForm>()
   for number in 1..variant_count(rules, name) + 1 {
+    invariant are_distinct_and_in_order(forms) and every listed in forms { listed.number < number }
+    invariant every done in 1..number {
+      by_rules(rules, name, done) returns _
+        and by_rules(rules, name, done).verdict is :settled(_)
+        and is_listed(forms, done, by_rules(rules, name, done).verdict)
+    }
+
     form: Text = if number == asked { asked_form } else { settled_form(rules, name, number) }
     if not forms.any(listed => listed.form == form) { forms.push(NumberedForm { number, form }) }
   }
@@ -113,6 +184,12 @@ fn settled_form(rules: RuleSet, name: [Char], number: VariantNumber) -> Text {
 
 // Any higher number gives the name its usual form, so it needn't be tried.
 fn variant_count(rules: RuleSet, name: [Char]) -> VariantNumber {
+  claim if is_one_word(rules, name) {
+    result == shared_variant_count(rules, name)
+  } else {
+    every word in spelling.words_of(name) { shared_variant_count(rules, word) <= result }
+  }
+
   if is_one_word(rules, name) { return shared_variant_count(rules, name) }
 
   var count: VariantNumber = 1
@@ -121,6 +198,9 @@ fn variant_count(rules: RuleSet, name: [Char]) -> VariantNumber {
 }
 
 fn shared_variant_count(rules: RuleSet, word: [Char]) -> VariantNumber {
+  claim result == max_variants
+    or any rule in rules.best_for(spelling.key_of(word)) { rule.variants.size == result }
+
   var count: VariantNumber = max_variants
   for rule in rules.best_for(spelling.key_of(word)) { count = min(count, rule.variants.size) }
   count
@@ -204,11 +284,13 @@ fn as_nominative(letters: [Char]) -> Inflection {
 fn by_rules(rules: RuleSet, name: [Char], number: VariantNumber) -> Inflection {
   claim if spelling.stray_character(name) is not none {
     result.verdict is :review(_)
-  } else if rules.has_exception(spelling.key_of(name)) {
+  } else if not name.has('-') or rules.has_exception(spelling.key_of(name)) {
     result == by_best_rules(rules, name, number)
   } else {
     result.verdict == verdicts.join(by_words(rules, name, number), "-")
   }
+
+  claim result.forms.is_empty()
 
   // No ending is trusted in a word that may be in quotes.
   claim if result.verdict is :settled(_) and not rules.has_exception(spelling.key_of(name)) {
@@ -292,6 +374,8 @@ fn by_best_rules(rules: RuleSet, word: [Char], number: VariantNumber) -> Inflect
       result.reasons[at].line == rule.line and result.reasons[at].form == shown
     }
   }
+
+  claim result.forms.is_empty()
 
   text = spelling.text_of(word)
   key = spelling.key_of(word)

@@ -48,6 +48,11 @@ export fn base_names(book: Rulebook, query: Query) -> List<BaseName>
     }
   }
 
+  // Each has the lowest number that gives the form, and that number's reasons.
+  claim if succeeds {
+    every base in result { has_lowest_number(book, base, query.form) }
+  }
+
   claim if succeeds {
     every base in result { is_asked_for(base.role, query) }
   }
@@ -64,15 +69,15 @@ export fn base_names(book: Rulebook, query: Query) -> List<BaseName>
     }
   }
 
-  // In every role that's asked for, these are listed if they take the form: each name on file, the
-  // form itself as a nominative, and each word that a rule leads back to.
+  // In every role that's asked for, these are listed if they take the form with any number: each
+  // name on file, the form itself as a nominative, and each word that a rule leads back to.
   claim if succeeds {
     every role: Role {
       every name: Name {
         if is_asked_for(role, query)
             and must_be_tried(book, name, role, query)
-            and as_base(book, name, role, query.form) returns some(base) {
-          result.has(base)
+            and takes_form(book, name, role, query.form) {
+          lists(result, name, role)
         }
       }
     }
@@ -89,9 +94,8 @@ export fn base_names(book: Rulebook, query: Query) -> List<BaseName>
   for at, role in asked {
     invariant every done in asked[..at] {
       every name: Name {
-        if must_be_tried(book, name, done, query)
-            and as_base(book, name, done, query.form) returns some(base) {
-          found.has(base)
+        if must_be_tried(book, name, done, query) and takes_form(book, name, done, query.form) {
+          lists(found, name, done)
         }
       }
     }
@@ -113,10 +117,11 @@ fn inflecting_back(
     base.role == role
       and names.has(base.name)
       and inflect(book, base.name, role, base.number).verdict == :settled(form)
+      and has_lowest_number(book, base, form)
   }
 
   claim every name in names {
-    if as_base(book, name, role, form) returns some(base) { result.has(base) }
+    if takes_form(book, name, role, form) { lists(result, name, role) }
   }
 
   var found = List<BaseName>()
@@ -129,10 +134,50 @@ fn inflecting_back(
 
 // Returns none unless some number gives `name` exactly this form.
 fn as_base(book: Rulebook, take name: Name, role: Role, form: Str) -> BaseName? {
+  claim if takes_form(book, name, role, form) { result is not none }
+  claim if result is some(base) {
+    base.name == name
+      and base.role == role
+      and inflect(book, name, role, base.number).verdict == :settled(form)
+      and has_lowest_number(book, base, form)
+  }
+
   usual = inflect(book, name, role)
+  prove every each: VariantNumber {
+    if inflect(book, name, role, each) returns answer {
+      inflection.is_listed(usual.forms, each, answer.verdict)
+    }
+  } by {
+    inflection.forms_are_listed(book, name, role, 1, each)
+  }
+
   number = (try usual.forms.first_where(each => each.form == form)).number
   reasons = if number == 1 { take usual.reasons } else { inflect(book, name, role, number).reasons }
   BaseName { name, role, number, reasons }
+}
+
+spec fn takes_form(book: Rulebook, name: Name, role: Role, form: Str) -> Bool {
+  opaque
+
+  any number: VariantNumber { gives(book, name, role, number, form) }
+}
+
+spec fn gives(book: Rulebook, name: Name, role: Role, number: VariantNumber, form: Str) -> Bool {
+  inflect(book, name, role, number) returns _
+    and inflect(book, name, role, number).verdict == :settled(form)
+}
+
+spec fn has_lowest_number(book: Rulebook, base: BaseName, form: Str) -> Bool {
+  opaque
+
+  base.reasons == inflect(book, base.name, base.role, base.number).reasons
+    and every number: VariantNumber {
+      number >= base.number or not gives(book, base.name, base.role, number, form)
+    }
+}
+
+spec fn lists(found: [BaseName], name: Name, role: Role) -> Bool {
+  any base in found { base.name == name and base.role == role }
 }
 
 spec fn is_asked_for(role: Role, query: Query) -> Bool {

@@ -16,7 +16,7 @@ pub spec fn Reversals.undoes(self, rule: Rule) -> Bool {
 }
 
 // It can undo `variant`, with any of its stem changes or with none.
-spec fn Reversals.undoes_variant(self, rule: Rule, variant: Variant) -> Bool {
+pub spec fn Reversals.undoes_variant(self, rule: Rule, variant: Variant) -> Bool {
   @has(spelling.folded(variant.added), rule.removed) and every change in variant.stem_changes {
     @has(spelling.folded(change.to + variant.added), change.from + rule.removed)
   }
@@ -61,9 +61,11 @@ fn Reversals.add_tail(edit self, inflected: [Char], base: [Char]) {
 // the rule's pattern matches, or whether a better rule does.
 pub fn Reversals.guesses(self, form: [Char]) -> List<List<Char>> {
   claim every rule: Rule {
-    every variant in rule.variants {
+    every variant: Variant {
       every word: List<Char> {
-        if @undoes(rule) and turns_into(rule, variant, word, form) { result.has(word) }
+        if @undoes_variant(rule, variant) and turns_into(rule, variant, word, form) {
+          result.has(word)
+        }
       }
     }
   }
@@ -87,9 +89,11 @@ pub fn Reversals.guesses(self, form: [Char]) -> List<List<Char>> {
   }
 
   prove every rule: Rule {
-    every variant in rule.variants {
+    every variant: Variant {
       every word: List<Char> {
-        if @undoes(rule) and turns_into(rule, variant, word, form) { guesses.has(word) }
+        if @undoes_variant(rule, variant) and turns_into(rule, variant, word, form) {
+          guesses.has(word)
+        }
       }
     }
   } by {

@@ -49,6 +49,9 @@ pub fn agree(word: Str, take reasons: List<Reason>) -> Inflection {
 pub fn join(pieces: [Inflection], separator: Str) -> Verdict {
   claim (result is :settled(_)) == every piece in pieces { piece.verdict is :settled(_) }
   claim if result is :settled(text) { text == settled_forms(pieces).join(separator) }
+  claim if pieces.find_where(piece => piece.verdict is :review(_)) is some(at) {
+    result == pieces[at].verdict
+  }
 
   if pieces.first_where(piece => piece.verdict is :review(_)) is some(doubtful) {
     return doubtful.verdict
