@@ -412,6 +412,11 @@ fn has_choice(best: [Rule], number: VariantNumber, word: [Char]) -> Bool {
 }
 
 fn agree_on(best: [Rule], number: VariantNumber, word: [Char]) -> Bool {
+  claim result == every rule in best {
+    number <= rule.variants.size
+      and all_give(best, number, word, form_by(rule, rule.variants[number - 1], word))
+  }
+
   if best.any(rule => rule.variants.size < number) { return false }
   if best.size < 2 { return true }
 

@@ -44,8 +44,6 @@ fn Reversals.add_variant(edit self, rule: Rule, variant: Variant) {
 
   @add_tail(variant.added, rule.removed)
   for change in variant.stem_changes {
-    invariant @keeps(old self) and @has(spelling.folded(variant.added), rule.removed)
-
     @add_tail(change.to + copy variant.added, change.from + copy rule.removed)
   }
 }

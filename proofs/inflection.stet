@@ -70,8 +70,6 @@ proof fn higher_gives_words_usual(rules: RuleSet, name: [Char], number: VariantN
         and by_best_rules(rules, word, number) returns answer {
       answer == usual
     }
-  } by {
-    higher_gives_word_usual(rules, word, number)
   }
 }
 
