@@ -76,6 +76,37 @@ func TestTheLongestFormsThatAreLookedUp(t *testing.T) {
 	}
 }
 
+func TestVariantsOfAVeryLongName(t *testing.T) {
+	rules := sample(t)
+	name := Name{Text: strings.Repeat("Гай-", 50_000) + "Кіт"}
+	got, err := rules.InflectVariant(name, Surname, Masculine, Dative, 2)
+	expect(t, err, nil)
+
+	want := []NumberedForm{{1, strings.Repeat("Гаю-", 50_000) + "Кіту"}, {2, strings.Repeat("Гаєві-", 50_000) + "Кітові"}}
+	expect(t, got.Form == want[1].Form && slices.Equal(got.Forms, want), true)
+
+	name.Recorded = []RecordedForm{{Dative, strings.Repeat("Гаю-Гаєві-", 25_000) + "Кіту"}}
+	got, _ = rules.Inflect(name, Surname, Masculine, Genitive)
+	expect(t, got.Form == strings.Repeat("Гая-", 50_000)+"Кіта", true)
+}
+
+// Яну has ten bases for each number, so three of it reach the default limit three times over.
+func TestTheMostCombinationsForEveryNumber(t *testing.T) {
+	source := "exception surname masculine О: _ О _ _ _ _\n"
+	for i := range 30 {
+		datives := []string{"Яну/Яні/Яні", "Яні/Яну/Яні", "Яні/Яні/Яну"}[i%3]
+		source += fmt.Sprintf("exception surname masculine %s: _ %s _ _ _ _\n", madeUp(i), datives)
+	}
+	found, err := compiled(t, source).BaseNames(Query{Form: strings.Repeat("О-", 94) + "Яну-Яну-Яну", Part: Surname, Case: Dative})
+	expect(t, err, nil)
+
+	counts := map[int]int{}
+	for _, base := range found {
+		counts[base.Number]++
+	}
+	expect(t, counts, map[int]int{1: 1000, 2: 1000, 3: 1000})
+}
+
 func BenchmarkInflectFull(b *testing.B) {
 	rules := sample(b)
 	b.ResetTimer()
