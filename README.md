@@ -27,6 +27,11 @@ go/cmd/decline is a small caller:
     needs review: Литвин could be Литвином or Литвиним
     exit status 3
 
+    $ go run ./cmd/decline ../rules/sample.rules inflect -gender masculine -case dative -given Тарас -variant-given 2
+    Тарасу
+      Тарас → Тарасу: its ending -с is in class given-hard, which turns -∅ into -у (line 76)
+        or Тарасові (variant 1)
+
     $ go run ./cmd/decline ../rules/sample.rules bases -part patronymic -case dative -form Іванівні
     Іванівна (feminine, dative)
       Іванівна → Іванівні: its ending -вна is in class hard-a, which turns -а into -і (line 110)
@@ -74,17 +79,41 @@ A base has to inflect back to the form byte for byte. So the rules find none for
 around it, and the sample rules, which write Любов’ю, find none for the instrumental Любов'ю with a
 plain apostrophe.
 
+## Variants
+
+A case can have up to three right forms, such as the datives Тарасові and Тарасу. `Inflect` and
+`InflectFull` give the usual one, which is number 1. `InflectVariant` takes a number, and
+`InflectFullVariants` takes one for each part, where a field that's left zero means 1. Any other
+number outside 1 to 3 is `ErrVariantNumber`, and not a review.
+
+```go
+result, err := rules.InflectFullVariants(name, namecase.Masculine, namecase.Dative, namecase.Variants{Given: 2})
+// result.Form is Шевченку Тарасу Григоровичу, and result.Given.Forms is [{1 Тарасові} {2 Тарасу}].
+```
+
+The first variants of a word's best rules decide whether it's settled. It then takes the variant asked
+for if all of those rules have one of that number and give the same form, and otherwise its usual
+form. Each word of a name that's inflected word by word does that by itself, and the reasons show the
+variant that was used. A recorded form and the nominative ignore the number. A settled part's `Forms`
+lists the different forms that 1, 2 and 3 give it, each with its lowest number.
+
+A lookup lists a base if some number gives the form, and its `Number` is the lowest that does. Pass
+that to `InflectVariant` to get the form back. **A hyphenated form that no single number gives isn't
+found.** So Кравцеві-Шевченкові leads to Кравець-Шевченко, and Кравцеві-Шевченку doesn't, unless it's
+a recorded form of a name on file.
+
 ## Recorded forms
 
 A recorded form *departs* if the rules offer at least one form for its case, and it's none of them.
-They offer what any of the best rules gives, in any combination for the words of a hyphenated name,
+They offer every variant of any of the best rules, in any combination for a hyphenated name's words,
 and in the nominative they offer the name itself. Forms are compared without the spaces around them,
 in NFC, and ignoring capitals and the kind of apostrophe. A blank record never departs.
 
 If one of a part's records departs, each of its cases that has no record goes to review, except the
 nominative. The doubt is `DepartingRecord`, and the reasons show what the rules would have given. So
 with the genitive of Кіт recorded as Кота, the dative isn't Кіту, and waits for a record of its own.
-**A harmless variant causes reviews too,** such as the dative Шевченкові where the rules give Шевченку.
+**A right form that the rule file doesn't list causes reviews too,** such as the locative Шевченку
+where the sample rules give only Шевченкові.
 
 ## Rule files
 
@@ -96,7 +125,7 @@ a class before you use it. Apart from that, the order of lines never affects a f
     class fixed -: - - - - - -
     ending given,surname masculine,feminine -а: hard-a
     exception surname masculine,feminine Дюма Гюго: fixed
-    exception given masculine Лев: Лева Левові Лева Левом Левові Леве
+    exception given masculine Лев: Лева Левові/Леву Лева Левом Левові Леве
     exception given masculine Олег: _ _ _ _ _ Олеже
 
 | Line | What it says |
@@ -106,8 +135,14 @@ a class before you use it. Apart from that, the order of lines never affects a f
 | `ending` | For these parts (`surname`, `given`, `patronymic`) and genders, words with any of these endings are in this class. `-` matches every word. |
 | `exception` | These whole names are in this class, or this one name has these six forms. `_` leaves a case to the other rules. |
 
-If an ending can go two ways, give it two lines. Its names then go to review in just the cases where
-the two disagree. NOTES.md has the finer points.
+A column of a class or of a spelled-out exception may list up to three variants, joined by `/` with no
+spaces, as in `-ові/-у/-і+soften`. The first is the usual one, and a stem change belongs to its own
+variant alone. These are mistakes: an empty variant, a fourth, `_` among variants, and a `/` in a stem
+change's name.
+
+If an ending can go two ways, and only one is right for a given name, give it two lines. Its names
+then go to review in just the cases where the two lines' usual forms disagree.
+NOTES.md has the finer points.
 
 ## What's proved
 
@@ -119,19 +154,24 @@ These hold for every rule file, name and query, in calls that return.
   change has as many pairs as its line does.
 - No comment in such a file hides a line, after any of Unicode's line breaks.
 
-That a rule gets the right letters from its class or its line is only tested. So are that a good file
-is accepted, and that a mistake is refused with its line.
+That a rule gets the right variants and letters from its class or its line is only tested. So are that
+a good file is accepted, and that a mistake is refused with its line.
 
 **Inflecting**
 - A recorded form is returned exactly as it is, whatever the rules say. If it's blank, or another
   for the same case contradicts it, the name goes to review.
 - Otherwise a blank name goes to review, and the nominative is the name itself, tidied, unless it's
   damaged, as by a Latin o in Шевченко. Then it goes to review too.
-- In the other cases, a word only gets a form that all of its best rules give, and there has to be
-  one. The best are its exceptions, or else those with the longest matching ending. If they agree,
-  the word is settled. But it goes to review if it's too short, if it begins or ends with an
-  apostrophe and has no exception, or if the name has a stray character anywhere. A hyphenated name
-  counts as one word if it has an exception of its own.
+- In the other cases, a word only gets a form that every one of its best rules allows, and there has
+  to be such a rule. The best are its exceptions, or else those with the longest matching ending. The
+  word is settled if their usual forms agree, and not otherwise. But it goes to review if it's too
+  short, if it begins or ends with an apostrophe and has no exception, or if the name has a stray
+  character anywhere. A hyphenated name counts as one word if it has an exception of its own.
+- A settled word gets the variant asked for if its best rules all have it and agree on it, and
+  otherwise its usual form. Its reasons have the form that it got.
+- The number never changes whether a part goes to review, or the review's doubt and message.
+- A settled part lists exactly the forms that 1, 2 and 3 give it, in that order, each once with its
+  lowest number. A part in review lists none.
 - A case with no record that the rules would settle goes to review exactly when one of the part's
   records departs, and it keeps the rules' reasons. The nominative is never held up that way.
 - A rule replaces only its ending, and the end of the stem by the longest pair that fits.
@@ -144,15 +184,16 @@ a rule's form with the name's capitals and apostrophes. The alphabet, and what's
 tested against all of Unicode.
 
 **Looking up**
-- Every suggested base inflects back to exactly the form given. That's because each is checked on
-  every call, and dropped if it doesn't.
+- Every suggested base, inflected with its number, gives exactly the form given. That's because each
+  is checked on every call, and dropped if it doesn't. No lower number gives the form, and the base's
+  reasons are its number's.
 - A name on file is only suggested with its recorded forms, and no other base has any.
 - A base that isn't on file, but is like names that are, is only suggested if one of those takes a
-  form like the one given, in that gender and case.
+  form like the one given, in that gender and case, with some number.
 - A lookup tries all the genders and cases that the query allows, and no others. In each, these are
-  listed if they inflect back: every name on file, the form itself as a nominative, and every word
-  that one rule turns into the form, written with the form's capitals and apostrophes. The last two
-  give way to a name on file with the same text, and to the rule above.
+  listed if they inflect back with any number: every name on file, the form itself as a nominative,
+  and every word that a variant of one rule turns into the form, written with the form's capitals and
+  apostrophes. The last two give way to a name on file with the same text, and to the rule above.
 - A form is refused as too long exactly when it has more than 200 code points. A lookup of any other
   form with no hyphen never fails.
 
@@ -160,19 +201,20 @@ Texts are alike if they differ only in capitals, the kind of apostrophe, the spa
 Unicode's normal form. That comparison is only tested.
 
 That no base is missed is only tested for a hyphenated form whose words are inflected one by one, and
-for a name whose capitals or apostrophes the form doesn't show. So are the order of the list and the
-limit on combinations.
+for a name whose capitals or apostrophes the form doesn't show. So are the order of the list, that a
+base is listed only once, and the limit on combinations, which applies to each number by itself.
 
 ## How the rest is tested
 
 tests/model.tests compares inflection and lookup with a plain model, on generated rule files, for any
-part, gender and case, in mixed capitals, and with generated records. namecase.tests has real
-declensions.
+part, gender, case and number, in mixed capitals, and with generated records. namecase.tests and
+tests/variants.tests have real declensions.
 
 Nothing is proved about the Go package or the command. test/hosts.sh runs their tests, which include
 calls from many goroutines, and every kind of call while Go's garbage collector runs. That no call
 panics isn't proved either, and Go would get a panic as an error.
 
 On one core, a full name takes about 5 µs. A file of 100,000 spelled-out exceptions takes about half
-a gigabyte once it's compiled. The largest lookup that we could make up, with the sample rules and
-the default limits, takes about 60 MB.
+a gigabyte once it's compiled, or nearly one with three variants in every column. The largest lookup
+that we could make up, with the sample rules and the default limits, takes about 70 MB. With rules
+made to reach the limit on combinations for all three numbers, one takes about 115 MB.
