@@ -1,7 +1,10 @@
 # Notes
 
 ## Open questions
-None.
+- Should a surname's recorded form be put in capitals too? The ticket on capitals makes no exception
+  for it, but doesn't name rule 1, which gives a recorded form exactly as it was recorded. So rule 1
+  stands: with the dative recorded as Шевченкові, asking for capitals gives Шевченкові Тарасові.
+  Changing that means rewording rule 1.
 
 ## Rules that must always hold
 1. If I have had a form of my name recorded, that's the form I get, exactly as it was recorded.
@@ -18,6 +21,8 @@ None.
 9. Writing my name in capitals doesn't get a lookup around my records.
 10. Choosing a variant never changes whether my name goes to review.
 11. The rules only give me a form that every one of the best rules for my name allows.
+12. Asking for capitals never changes whether my name goes to review.
+13. Asking for capitals changes nothing in my name but the capitals of my surname.
 
 ## Other rules
 - The nominative is the name itself, in any script, unless a nominative has been recorded.
@@ -60,6 +65,12 @@ None.
   name, so Кара-Мурза-Петренко needs its own.
 - A full name is written as surname, given name, patronymic. In Go, a part with no text and no
   recorded form is one that the person doesn't have. A part that's only spaces goes to review.
+- A caller may ask for a full name's surname in capitals. A settled surname is then in capitals in the
+  full name, in its own form and in its list of forms, even if another part goes to review. But a
+  form that's recorded for the case asked for stays as it is in all three. A record for another case
+  doesn't stop the capitals.
+- Those capitals are Unicode's, one character for one, with no regard to language. So i becomes I, ß
+  stays, and the result isn't put in NFC again.
 - Compiling stops at the first mistake. Two rules that disagree aren't a mistake, but a class, a
   stem change or one of its pairs that's defined twice is.
 - A rule file's lines end with LF or CR LF. Any other line break (CR, VT, FF, U+0085, U+2028 or
