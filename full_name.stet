@@ -3,7 +3,8 @@
 import ./grammar { Case, Gender, Part, Role, VariantNumber }
 import ./inflection { Name, inflect }
 import ./rulebook { Rulebook }
-import ./verdicts { Inflection, Review, Verdict }
+import ./spelling
+import ./verdicts { Inflection, NumberedForm, Review, Verdict }
 
 // A person may lack any of these, but not all three.
 pub data FullName { surname: Name? = none, given: Name? = none, patronymic: Name? = none }
@@ -30,11 +31,18 @@ export fn inflect_full(
   gender: Gender,
   case: Case,
   numbers: VariantNumbers = VariantNumbers {},
+  surname_in_capitals: Bool = false,
 ) -> FullInflection {
-  // Each part gets the answer that it would get alone.
-  claim result.surname == name.surname.map(
-    it => inflect(book, it, Role { part: :surname, gender, case }, numbers.surname)
-  )
+  // Each part gets the answer that it would get alone, apart from the surname's capitals.
+  claim result.surname == name.surname.map(it => {
+    alone = inflect(book, it, Role { part: :surname, gender, case }, numbers.surname)
+    if surname_in_capitals and every own in it.recorded { own.case != case } {
+      in_capitals(alone)
+    } else {
+      alone
+    }
+  })
+
   claim result.given
     == name.given.map(it => inflect(book, it, Role { part: :given, gender, case }, numbers.given))
   claim result.patronymic == name.patronymic.map(
@@ -46,7 +54,13 @@ export fn inflect_full(
     == (parts.size > 0 and every part in parts { part.verdict is :settled(_) })
   claim if result.verdict is :settled(text) { text == verdicts.settled_forms(parts).join(" ") }
 
-  surname = inflect_part(book, name.surname, Role { part: :surname, gender, case }, numbers.surname)
+  surname = inflect_part(
+    book,
+    name.surname,
+    Role { part: :surname, gender, case },
+    numbers.surname,
+    surname_in_capitals,
+  )
   given = inflect_part(book, name.given, Role { part: :given, gender, case }, numbers.given)
   patronymic = inflect_part(
     book,
@@ -69,8 +83,27 @@ export fn inflect_full(
   FullInflection { verdict, surname, given, patronymic }
 }
 
-fn inflect_part(book: Rulebook, name: Name?, role: Role, number: VariantNumber) -> Inflection? {
-  inflect(book, try name, role, number)
+fn inflect_part(
+  book: Rulebook,
+  part: Name?,
+  role: Role,
+  number: VariantNumber,
+  wants_capitals: Bool = false,
+) -> Inflection? {
+  name = try part
+  answer = inflect(book, name, role, number)
+
+  // A recorded form is given exactly as it was recorded, whatever is asked for.
+  if not wants_capitals or name.recorded.any(own => own.case == role.case) { return answer }
+  in_capitals(answer)
+}
+
+// The reasons keep the name's own spelling.
+fn in_capitals(take answer: Inflection) -> Inflection {
+  :settled(form) = answer.verdict else return answer
+  verdict: Verdict = :settled(spelling.capitals(form))
+  forms = answer.forms.map(each => NumberedForm { ..each, form: spelling.capitals(each.form) })
+  Inflection { ..answer, verdict, forms }
 }
 
 spec fn listed(part: Inflection?) -> [Inflection] {

@@ -17,6 +17,11 @@ pub fn text_of(letters: [Char]) -> Text {
 
 pub fn lower(letters: [Char]) -> List<Char> { letters.map(letter => unicode.lower_char(letter)) }
 
+// Goes one letter at a time, so one with no single capital stays, where `unicode.upper` makes ß SS.
+pub fn capitals(text: Str) -> Text {
+  text_of(text.char_list().map(letter => unicode.upper_char(letter)))
+}
+
 pub fn key_of(letters: [Char]) -> List<Char> {
   claim result == folded(letters)
 

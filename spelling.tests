@@ -10,6 +10,16 @@ test key {
   "Лук\u{2bc}ян"  => "лук’ян"
 }
 
+test capitals {
+  "ґєіїй"             => "ҐЄІЇЙ"
+  "д'а-д’а д\u{2bc}а" => "Д'А-Д’А Д\u{2bc}А"
+  "Strauß"            => "STRAUß"
+  "Gri\u{fb03}n"      => "GRI\u{fb03}N"
+  "Παππάς"            => "ΠΑΠΠΆΣ"
+  "Işık"              => "IŞIK"
+  "李"                => "李"
+}
+
 fn stray(text: Str) -> Text? { stray_character(tidy(text)).map(found => describe(found)) }
 
 test stray {

@@ -118,7 +118,7 @@ func (r *Rules) InflectFullVariants(name FullName, gender Gender, inCase Case, v
 			given:      C.int64_t(given),
 			patronymic: C.int64_t(patronymic),
 		}
-		return C.namecase_try_inflect_full(heap, &r.book, &input, cTag(gender), cTag(inCase), &numbers, result)
+		return C.namecase_try_inflect_full(heap, &r.book, &input, cTag(gender), cTag(inCase), &numbers, false, result)
 	}, func() error {
 		form, review := goVerdict(result.verdict)
 		answer = FullInflection{

@@ -2,6 +2,7 @@
 // letters, the rules often overlap and tie. The model calls nothing of the library's.
 
 import ../compiler
+import ../full_name { FullName, VariantNumbers, inflect_full }
 import ../grammar { Case, Gender, Part, Role, VariantNumber }
 import ../inflection { Name, RecordedForm, inflect }
 import ../lookup { Query, base_names }
@@ -230,6 +231,35 @@ test "a name lists the model's different forms, each with its lowest number" (
 
     forms = inflect(book, Name { text }, role, asked).forms
     expect forms.map(each => "{each.form} {each.number}") == expected
+  }
+}
+
+test "a surname that's asked for in capitals has the model's forms in capitals" (
+  lines: Lines,
+  role: Role,
+  numbers: VariantNumbers,
+  style: Style,
+) {
+  book = compiler.compile(rule_file(lines))
+  for text in small_names() {
+    name = FullName { surname: Name { text: styled(text, style) }, given: Name { text } }
+    without = inflect_full(book, name, role.gender, role.case, numbers)
+    found = inflect_full(book, name, role.gender, role.case, numbers, surname_in_capitals: true)
+    surname = model(lines, text, Role { ..role, part: :surname }, numbers.surname) else {
+      expect found == without
+      continue
+    }
+
+    expect found.surname?.verdict == :settled(capitals(surname))
+    expect found.surname?.reasons == without.surname?.reasons and found.given == without.given
+    expect found.surname.map(it => it.forms.map(each => (each.number, each.form)))
+      == without.surname.map(it => it.forms.map(each => (each.number, capitals(each.form))))
+
+    if model(lines, text, Role { ..role, part: :given }, numbers.given) is some(given) {
+      expect found.verdict == :settled("{capitals(surname)} {given}")
+    } else {
+      expect found.verdict == without.verdict
+    }
   }
 }
 
