@@ -68,7 +68,9 @@ func TestNoCallShowsGoWhatWasLeftInMemory(t *testing.T) {
 		for _, given := range names {
 			for _, patronymic := range names {
 				full := FullName{name, given, patronymic}
-				calls = append(calls, func() { rules.InflectFull(full, Masculine, Instrumental) })
+				calls = append(calls,
+					func() { rules.InflectFull(full, Masculine, Instrumental) },
+					func() { rules.InflectFullWith(full, Masculine, Instrumental, capitals) })
 			}
 		}
 	}

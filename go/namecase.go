@@ -99,6 +99,12 @@ func (r *Rules) InflectFull(name FullName, gender Gender, inCase Case) (FullInfl
 
 // InflectFullVariants is InflectFull with a variant number for each part.
 func (r *Rules) InflectFullVariants(name FullName, gender Gender, inCase Case, variants Variants) (FullInflection, error) {
+	return r.InflectFullWith(name, gender, inCase, Options{Variants: variants})
+}
+
+// InflectFullWith is InflectFull with options, such as the surname in capitals.
+func (r *Rules) InflectFullWith(name FullName, gender Gender, inCase Case, options Options) (FullInflection, error) {
+	variants := options.Variants
 	surname, given, patronymic := cmp.Or(variants.Surname, 1), cmp.Or(variants.Given, 1), cmp.Or(variants.Patronymic, 1)
 	if !isVariantNumber(surname) || !isVariantNumber(given) || !isVariantNumber(patronymic) {
 		return FullInflection{}, ErrVariantNumber
@@ -118,7 +124,8 @@ func (r *Rules) InflectFullVariants(name FullName, gender Gender, inCase Case, v
 			given:      C.int64_t(given),
 			patronymic: C.int64_t(patronymic),
 		}
-		return C.namecase_try_inflect_full(heap, &r.book, &input, cTag(gender), cTag(inCase), &numbers, false, result)
+		capitals := C.bool(options.SurnameInCapitals)
+		return C.namecase_try_inflect_full(heap, &r.book, &input, cTag(gender), cTag(inCase), &numbers, capitals, result)
 	}, func() error {
 		form, review := goVerdict(result.verdict)
 		answer = FullInflection{

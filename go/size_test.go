@@ -90,6 +90,15 @@ func TestVariantsOfAVeryLongName(t *testing.T) {
 	expect(t, got.Form == strings.Repeat("Гая-", 50_000)+"Кіта", true)
 }
 
+func TestAVeryLongSurnameInCapitals(t *testing.T) {
+	name := FullName{Surname: Name{Text: strings.Repeat("Гай-", 50_000) + "Кіт"}, Given: shevchenko.Given}
+	got, err := sample(t).InflectFullWith(name, Masculine, Dative, capitals)
+	expect(t, err, nil)
+
+	want := []NumberedForm{{1, strings.Repeat("ГАЮ-", 50_000) + "КІТУ"}, {2, strings.Repeat("ГАЄВІ-", 50_000) + "КІТОВІ"}}
+	expect(t, got.Form == want[0].Form+" Тарасові" && slices.Equal(got.Surname.Forms, want), true)
+}
+
 // Яну has ten bases for each number, so three of it reach the default limit three times over.
 func TestTheMostCombinationsForEveryNumber(t *testing.T) {
 	source := "exception surname masculine О: _ О _ _ _ _\n"

@@ -74,6 +74,15 @@ type Variants struct {
 	Surname, Given, Patronymic int
 }
 
+// Options says how to write a full name. Its zero value gives what InflectFull does.
+type Options struct {
+	Variants Variants
+
+	// Puts the surname in capitals in the full name, and in its own Form and Forms, but not in its
+	// Reasons. A form that's recorded for the case stays exactly as it was recorded.
+	SurnameInCapitals bool
+}
+
 // A Source is where a form came from.
 type Source string
 
