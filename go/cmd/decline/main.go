@@ -15,7 +15,7 @@ import (
 
 const usage = `usage: decline RULES inflect -gender G -case C [-surname S] [-given G] [-patronymic P]
                [-recorded-surname FORM] [-recorded-given FORM] [-recorded-patronymic FORM]
-               [-variant-surname N] [-variant-given N] [-variant-patronymic N]
+               [-variant-surname N] [-variant-given N] [-variant-patronymic N] [-surname-in-capitals]
        decline RULES bases -part P -form FORM [-gender G] [-case C] [-max-combinations N]`
 
 func main() { os.Exit(run(os.Args[1:], os.Stdout, os.Stderr)) }
@@ -61,15 +61,16 @@ func dispatch(args []string, out io.Writer) error {
 
 func inflect(rules *namecase.Rules, args []string, out io.Writer) error {
 	var name namecase.FullName
-	var variants namecase.Variants
+	var options namecase.Options
 	var gender namecase.Gender
 	var inCase namecase.Case
 	var flags flag.FlagSet
 	flags.Func("gender", "", choice(&gender, namecase.Feminine))
 	flags.Func("case", "", choice(&inCase, namecase.Vocative))
-	flags.Func("variant-surname", "", choice(&variants.Surname, namecase.MaxVariants))
-	flags.Func("variant-given", "", choice(&variants.Given, namecase.MaxVariants))
-	flags.Func("variant-patronymic", "", choice(&variants.Patronymic, namecase.MaxVariants))
+	flags.Func("variant-surname", "", choice(&options.Variants.Surname, namecase.MaxVariants))
+	flags.Func("variant-given", "", choice(&options.Variants.Given, namecase.MaxVariants))
+	flags.Func("variant-patronymic", "", choice(&options.Variants.Patronymic, namecase.MaxVariants))
+	flags.BoolVar(&options.SurnameInCapitals, "surname-in-capitals", false, "")
 	parts := map[string]*namecase.Name{"surname": &name.Surname, "given": &name.Given, "patronymic": &name.Patronymic}
 	for label, part := range parts {
 		flags.StringVar(&part.Text, label, "", "")
@@ -90,7 +91,7 @@ func inflect(rules *namecase.Rules, args []string, out io.Writer) error {
 		}
 	}
 
-	result, err := rules.InflectFullVariants(name, gender, inCase, variants)
+	result, err := rules.InflectFullWith(name, gender, inCase, options)
 	if err == nil {
 		fmt.Fprintln(out, result.Form)
 	}

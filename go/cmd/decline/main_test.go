@@ -42,6 +42,15 @@ func TestRun(t *testing.T) {
   Бег → Бегу: its ending -г is in class b, which turns -∅ into -у (line 7)
     or Бегові (variant 1)
 `, ""},
+		{"inflect -surname-in-capitals -gender masculine -case dative -surname Стог -given Олег -variant-surname 2", 0, `СТОГУ Олегові
+  Стог → Стогу: its ending -г is in class b, which turns -∅ into -у (line 7)
+    or СТОГОВІ (variant 1)
+  Олег → Олегові: its ending -г is in class b, which turns -∅ into -ові (line 7)
+    or Олегу (variant 2)
+`, ""},
+		{"inflect -surname-in-capitals -gender feminine -case dative -surname Сорока -recorded-surname Сорокі", 0, `Сорокі
+  Сорока → Сорокі: the person's own recorded form
+`, ""},
 		{"inflect -gender masculine -case dative -given Олег -variant-given 4", 1, "",
 			"invalid value \"4\" for flag -variant-given: expected one of [1 2 3]\n" + usage + "\n"},
 		{"inflect -gender masculine -case dative -given Олег -variant-given 0", 1, "",
