@@ -49,6 +49,13 @@ export fn inflect_full(
     it => inflect(book, it, Role { part: :patronymic, gender, case }, numbers.patronymic)
   )
 
+  // Nothing changes a surname's recorded form, not even asking for capitals.
+  claim if name.surname is some(person) and result.surname is some(answer) {
+    every own in person.recorded {
+      if own.case == case and answer.verdict is :settled(form) { form == own.form }
+    }
+  }
+
   spec parts = listed(result.surname) + listed(result.given) + listed(result.patronymic)
   claim (result.verdict is :settled(_))
     == (parts.size > 0 and every part in parts { part.verdict is :settled(_) })
@@ -83,6 +90,39 @@ export fn inflect_full(
   FullInflection { verdict, surname, given, patronymic }
 }
 
+// Asking for capitals never changes a review, or anything else but the surname's capitals.
+pub proof fn only_capitals_change(
+  book: Rulebook,
+  name: FullName,
+  gender: Gender,
+  case: Case,
+  numbers: VariantNumbers,
+) {
+  claim if inflect_full(book, name, gender, case, numbers, false) returns plain
+      and inflect_full(book, name, gender, case, numbers, true) returns asked {
+    (asked.verdict is :review(_)) == (plain.verdict is :review(_))
+      and (plain.verdict is :settled(_) or asked.verdict == plain.verdict)
+      and asked.given == plain.given
+      and asked.patronymic == plain.patronymic
+      and if plain.surname is some(before) {
+        asked.surname is some(after) and (after == before or is_in_capitals(after, before))
+      } else {
+        asked == plain
+      }
+  }
+}
+
+// `after` is `before` with its form and each listed form in capitals, and nothing else changed.
+spec fn is_in_capitals(after: Inflection, before: Inflection) -> Bool {
+  :settled(form) = before.verdict else return after == before
+  after.verdict == :settled(spelling.capitals(form))
+    and after.reasons == before.reasons
+    and after.forms.size == before.forms.size
+    and every at, each in before.forms {
+      after.forms[at].number == each.number and after.forms[at].form == spelling.capitals(each.form)
+    }
+}
+
 fn inflect_part(
   book: Rulebook,
   part: Name?,
@@ -100,6 +140,8 @@ fn inflect_part(
 
 // The reasons keep the name's own spelling.
 fn in_capitals(take answer: Inflection) -> Inflection {
+  claim is_in_capitals(result, answer)
+
   :settled(form) = answer.verdict else return answer
   verdict: Verdict = :settled(spelling.capitals(form))
   forms = answer.forms.map(each => NumberedForm { ..each, form: spelling.capitals(each.form) })
