@@ -102,6 +102,21 @@ that to `InflectVariant` to get the form back. **A hyphenated form that no singl
 found.** So Кравцеві-Шевченкові leads to Кравець-Шевченко, and Кравцеві-Шевченку doesn't, unless it's
 a recorded form of a name on file.
 
+## The surname in capitals
+
+`InflectFullWith` takes `Options`, which has the variant numbers and `SurnameInCapitals`. The small
+caller's switch is `-surname-in-capitals`.
+
+```go
+result, err := rules.InflectFullWith(name, namecase.Masculine, namecase.Dative, namecase.Options{SurnameInCapitals: true})
+// result.Form is ШЕВЧЕНКУ Тарасові Григоровичу, and result.Surname.Forms is [{1 ШЕВЧЕНКУ} {2 ШЕВЧЕНКОВІ}].
+```
+
+It works in every case and script, one letter at a time, so Strauß becomes STRAUß. A settled surname's
+own `Form` and `Forms` are in capitals even if another part goes to review. Reasons and reviews don't
+change. **A surname's form that's recorded for the case stays exactly as it was recorded,** so it's
+only in capitals if the record is.
+
 ## Recorded forms
 
 A recorded form *departs* if the rules offer at least one form for its case, and it's none of them.
@@ -177,11 +192,15 @@ a good file is accepted, and that a mistake is refused with its line.
 - A rule replaces only its ending, and the end of the stem by the longest pair that fits.
 - A full name is settled exactly when it has a part and all its parts are settled. It's then their
   forms, in order, with spaces between them.
+- Asking for capitals never changes whether a full name goes to review, or the review's doubt and
+  message. It puts a settled surname's form and its listed forms in capitals, unless the form is a
+  recorded one. The list's numbers, the reasons and the other parts stay as they are.
 
 Which records depart is only tested. So are what counts as blank, damaged, stray or too short, finding
-an apostrophe at a word's end, tidying, splitting at hyphens, the wording of the reasoning, and writing
-a rule's form with the name's capitals and apostrophes. The alphabet, and what's blank or damaged, are
-tested against all of Unicode.
+an apostrophe at a word's end, tidying, splitting at hyphens, the wording of the reasoning, writing a
+rule's form with the name's capitals and apostrophes, and that putting a text in capitals gives each
+letter its capital and changes nothing else. The alphabet, what's blank or damaged, and the capitals
+are tested against all of Unicode.
 
 **Looking up**
 - Every suggested base, inflected with its number, gives exactly the form given. That's because each
@@ -207,8 +226,8 @@ base is listed only once, and the limit on combinations, which applies to each n
 ## How the rest is tested
 
 tests/model.tests compares inflection and lookup with a plain model, on generated rule files, for any
-part, gender, case and number, in mixed capitals, and with generated records. namecase.tests and
-tests/variants.tests have real declensions.
+part, gender, case and number, in mixed capitals, and with generated records. namecase.tests,
+tests/variants.tests and tests/capitals.tests have real declensions.
 
 Nothing is proved about the Go package or the command. test/hosts.sh runs their tests, which include
 calls from many goroutines, and every kind of call while Go's garbage collector runs. That no call
