@@ -161,27 +161,31 @@ NOTES.md has the finer points.
 
 ## What's proved
 
-These hold for every rule file, name and query, in calls that return.
+These hold for every rule file, name and query, in calls that return. They're about the Stet library.
+The Go package and the command that wrap it are only tested.
 
 **Compiling**
 - No rule is silently dropped. If a file compiles, each `ending` and `exception` line has a rule for
-  every part, gender, case and ending or name that it covers, and there are no other rules. A stem
-  change has as many pairs as its line does.
-- No comment in such a file hides a line, after any of Unicode's line breaks.
+  every part, gender, case and ending or name that it covers, and there are no other rules.
+- A comment never hides what an editor shows as the next line, whatever kind of line break it has.
 
-That a rule gets the right variants and letters from its class or its line is only tested. So are that
-a good file is accepted, and that a mistake is refused with its line.
+So it's proved that each rule is there, but not what it does. These are only tested:
+- that a rule gets the right letters and variants, and every pair of its stem change
+- that a good file is accepted, and that a mistake is refused with its line
 
 **Inflecting**
 - A recorded form is returned exactly as it is, whatever the rules say. If it's blank, or another
   for the same case contradicts it, the name goes to review.
-- Otherwise a blank name goes to review, and the nominative is the name itself, tidied, unless it's
-  damaged, as by a Latin o in Шевченко. Then it goes to review too.
-- In the other cases, a word only gets a form that every one of its best rules allows, and there has
-  to be such a rule. The best are its exceptions, or else those with the longest matching ending. The
-  word is settled if their usual forms agree, and not otherwise. But it goes to review if it's too
-  short, if it begins or ends with an apostrophe and has no exception, or if the name has a stray
-  character anywhere. A hyphenated name counts as one word if it has an exception of its own.
+- With no record for the case, a blank name goes to review.
+- With no record, the nominative is the name itself, in NFC and without the spaces around it. It goes to
+  review if it's damaged: if it has no letter, a control or formatting character, or a word that mixes
+  Latin and Cyrillic. Other damage, such as a Greek ο or a zero in Шевченко, isn't caught.
+- In the other cases, a word's *best rules* are its exceptions, or else those with the longest matching
+  ending. It only gets a form that all of them allow. A hyphenated name counts as one word if it has an
+  exception of its own.
+- A word is settled if it has best rules and their usual forms agree, and otherwise goes to review. It
+  also goes to review if it has no exception and is too short, or begins or ends with an apostrophe. So
+  does a name with anything but Ukrainian letters, apostrophes and hyphens.
 - A settled word gets the variant asked for if its best rules all have it and agree on it, and
   otherwise its usual form. Its reasons have the form that it got.
 - The number never changes whether a part goes to review, or the review's doubt and message.
@@ -196,32 +200,41 @@ a good file is accepted, and that a mistake is refused with its line.
   message. It puts a settled surname's form and its listed forms in capitals, unless the form is a
   recorded one. The list's numbers, the reasons and the other parts stay as they are.
 
-Which records depart is only tested. So are what counts as blank, damaged, stray or too short, finding
-an apostrophe at a word's end, tidying, splitting at hyphens, the wording of the reasoning, writing a
-rule's form with the name's capitals and apostrophes, and that putting a text in capitals gives each
-letter its capital and changes nothing else. The alphabet, what's blank or damaged, and the capitals
-are tested against all of Unicode.
+Those proofs rely on these jobs, which are only tested:
+- deciding which records depart
+- telling whether a name is blank, damaged or too short, has a character that isn't Ukrainian, or has
+  an apostrophe at a word's end
+- dropping the spaces around a name, putting it in NFC, and splitting it at hyphens
+- matching a name to its rules whatever its capitals and apostrophes, and writing the form with them
+- wording the reasons, and gathering those of a hyphenated name's words
+- putting a text in capitals, so that each letter gets its capital and nothing else changes
+
+The alphabet, what's blank or damaged, and the capitals are tested against all of Unicode.
 
 **Looking up**
 - Every suggested base, inflected with its number, gives exactly the form given. That's because each
   is checked on every call, and dropped if it doesn't. No lower number gives the form, and the base's
   reasons are its number's.
 - A name on file is only suggested with its recorded forms, and no other base has any.
-- A base that isn't on file, but is like names that are, is only suggested if one of those takes a
-  form like the one given, in that gender and case, with some number.
-- A lookup tries all the genders and cases that the query allows, and no others. In each, these are
-  listed if they inflect back with any number: every name on file, the form itself as a nominative,
-  and every word that a variant of one rule turns into the form, written with the form's capitals and
-  apostrophes. The last two give way to a name on file with the same text, and to the rule above.
+- Respelling a name doesn't get around its records. If a base is like names on file, it's only
+  suggested if it's one of them, or if one of them takes a form like the one given, in that gender and
+  case. Texts are *alike* if they differ only in capitals, the kind of apostrophe, the spaces around
+  them or Unicode's normal form.
+- A lookup tries all the genders and cases that the query allows, and no others.
+- It lists every name on file that takes the form, with any number.
+- It also lists the form itself as a nominative, and every word that one rule turns into the form,
+  written with the form's capitals and apostrophes. Each has to inflect back to the form, and the rules
+  above for names on file can leave it out.
 - A form is refused as too long exactly when it has more than 200 code points. A lookup of any other
   form with no hyphen never fails.
 
-Texts are alike if they differ only in capitals, the kind of apostrophe, the spaces around them or
-Unicode's normal form. That comparison is only tested.
-
-That no base is missed is only tested for a hyphenated form whose words are inflected one by one, and
-for a name whose capitals or apostrophes the form doesn't show. So are the order of the list, that a
-base is listed only once, and the limit on combinations, which applies to each number by itself.
+Other spellings of a base aren't listed unless they're on file. So Петренка leads to Петренко, and not
+to ПетренкО. These are only tested:
+- finding the bases of a hyphenated form whose words are inflected one by one, and the limit on their
+  combinations, which applies to each number by itself
+- that a name in other capitals is still found, in some spelling
+- telling whether two texts are alike
+- the order of the list, and that a base is listed only once
 
 ## How the rest is tested
 
@@ -229,9 +242,9 @@ tests/model.tests compares inflection and lookup with a plain model, on generate
 part, gender, case and number, in mixed capitals, and with generated records. namecase.tests,
 tests/variants.tests and tests/capitals.tests have real declensions.
 
-Nothing is proved about the Go package or the command. test/hosts.sh runs their tests, which include
-calls from many goroutines, and every kind of call while Go's garbage collector runs. That no call
-panics isn't proved either, and Go would get a panic as an error.
+test/hosts.sh runs the tests of the Go package and the command, which include calls from many
+goroutines, and every kind of call while Go's garbage collector runs. It isn't proved that no call
+panics, and Go would get a panic as an error.
 
 On one core, a full name takes about 5 µs. A file of 100,000 spelled-out exceptions takes about half
 a gigabyte once it's compiled, or nearly one with three variants in every column. The largest lookup
