@@ -39,3 +39,55 @@ Each follows README.md or NOTES.md, but could hurt someone. All use the sample r
 6. **Capitals ignore language.** The Turkish Şahin becomes ŞAHIN, where a passport has ŞAHİN.
 7. **Every lookup inflects all the names on file,** at about 30 µs each with no gender or case given. So
    passing a whole register is slow: 3 s for 100,000 names, and 13 s for 400,000.
+
+## 2027-01-07, at e1ca6c7
+
+A second review, of what the first left out. **No bug found.**
+
+### Tried
+All of this used a release build, called from Go.
+- The library in a long-running host: 9,000 reloads of the rules, 9,000 refused files, 600,000 calls
+  stopped by invalid UTF-8, and 60,000 threads that end after a call or two. Memory stayed under 15 MB.
+  Rules still work after their source is overwritten, or the thread that compiled them has ended.
+- Calls from many goroutines beside Go's profiler, recovered nil pointers and child processes. The
+  same with `-race`, `-asan`, `cgocheck2` and static linking.
+- The command: README.md's examples, flags that are repeated, empty or missing a value, and a rule
+  file that's empty, doubled, linked, piped, a folder, or in UTF-16 or Windows-1251.
+- 200 copies of the sample rules with their lines shuffled and repeated, half of them with a BOM,
+  CR LF, no-break spaces, and й and ї decomposed. No form changed. Also 30,000 copies with a typo,
+  none of which stopped a call.
+- About 110 names, most of them real, in every case. Each settled form led back to its name.
+- 200,000 nominatives with combining marks against Python's NFC, and one with over a million marks.
+- 640,000 records for one name, 80,000 namesakes on file, and 1,000 tied rules. Time grew in step with
+  size. Long stem changes are the first item below.
+
+### For the owner to decide
+None of these breaks a rule in the documents, but each could hurt someone.
+1. **A long stem change makes a small rule file take gigabytes.** Memory grows as the change's pairs
+   times the names in its class. This is for `class k -: -а+c -у+c/-ові+c -а+c -ом+c -ові+c -е+c`, with
+   a line `exception surname masculine NAME: k` for each name:
+
+   | Pairs in `c` | Names | File | Time to compile | Memory until `Close` |
+   |-|-|-|-|-|
+   | 5 | 20,000 | 1.1 MB | 0.2 s | 160 MB |
+   | 50 | 20,000 | 1.1 MB | 1.5 s | 1.1 GB |
+   | 50 | 100,000 | 5.8 MB | 11 s | 5.3 GB |
+   | 2,000 | 2,000 | 190 KB | 10 s | 4.9 GB |
+
+   The last file's forms take 13 MB as spelled-out exceptions. The sample's longest change has five
+   pairs, so this isn't counted as a bug. But a linguist who lists whole roots, as in `кіт>кот`, would
+   meet it, and README.md's figures for memory don't mention it.
+2. **A lookup leaves out a name that would go to review, with no warning,** and still lists less likely
+   ones. By the sample rules, the masculine genitive Бондаря leads to Бондарй, Бондарь and
+   Бондарьо, and not to Бондар. The instrumental Литвином leads only to Литвино.
+3. **Three slips in a rule file compile, and do something else than was meant.** Each line here is
+   added to the sample rules:
+   - `exception surname masculine Кіт: given-open` settles the genitive as Кіта, since no pair of the
+     class's stem change fits that name.
+   - `exception surname masculine Ван Гог: velar` is about two surnames. It changes the vocative of
+     everyone named Ван, and Ван Гог still goes to review.
+   - `ending surname masculine - -ц: mixed`, with its stray hyphen, matches every word, so no man's
+     surname goes to review for want of a rule.
+4. **The sample rules settle some real surnames wrongly.** They give the genitives Кого for Кий, Бця for
+   Бець, Чернця for Чернець, Орела for Орел, and Толстоя for Толстой. README.md says not to use them for
+   documents, but they're the only rules that come with the library.
