@@ -1,8 +1,10 @@
 // Names that arrive with something in them that doesn't belong there.
 
 import ../compiler
+import ../full_name { FullName, inflect_full }
 import ../grammar { Case, Gender, Role }
 import ../inflection { Name, RecordedForm, inflect }
+import ../lookup { Query, base_names }
 
 const sample: [u8] = embed "../rules/sample.rules"
 
@@ -77,4 +79,42 @@ test "a recorded nominative settles damaged text, exactly as it's recorded" {
   text = each("-", "Шевченк\u{6f}", "Шев\nченко ")
   name = Name { text, recorded: [RecordedForm { case: :nominative, form: text }] }
   expect outcome(name, :masculine, :nominative) == text
+}
+
+test "a nominative that has lost a letter is given out by no call" {
+  text = each("Пет\u{fffd}енко", "M\u{fffd}ller")
+  expect nominative(text)
+    == "stray_character: \"\u{fffd}\" (U+FFFD) in {text} stands for a character that was lost"
+
+  book = compiler.compile(sample)
+  name = FullName { surname: Name { text }, given: Name { text: "Тарас" } }
+  full = inflect_full(book, name, :masculine, :nominative, surname_in_capitals: each(false, true))
+  expect full.verdict is :review(_) and full.given?.verdict == :settled("Тарас")
+
+  query = Query { form: text, part: :surname, case: :nominative, max_combinations: 100 }
+  expect base_names(book, query).is_empty()
+}
+
+test "a nominative with an invisible character goes to review, which names it" {
+  (unseen, code) = each(
+    ("\u{3164}", "U+3164"),
+    ("\u{34f}", "U+034F"),
+    ("\u{fe0f}", "U+FE0F"),
+    ("\u{2800}", "U+2800"),
+  )
+
+  answer = nominative("Петренко{unseen}")
+  expect answer.starts_with("stray_character: ") and answer.contains(code)
+}
+
+test nominative {
+  "\u{3164}"        => "blank: the name is blank"
+  "Мамед\u{a0}огли" => "Мамед\u{a0}огли"
+  "Петре\u{301}нко" => "Петре\u{301}нко"
+}
+
+test "a recorded nominative wins, whether it or the name has lost a letter" {
+  (text, form) = each(("Петренко", "Пет\u{fffd}енко"), ("Пет\u{fffd}енко", "Петренко"))
+  name = Name { text, recorded: [RecordedForm { case: :nominative, form }] }
+  expect outcome(name, :masculine, :nominative) == form
 }
