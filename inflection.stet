@@ -64,6 +64,15 @@ export fn inflect(book: Rulebook, name: Name, role: Role, number: VariantNumber 
     }
   }
 
+  // Whatever counts as damage, only a record can put a lost or hidden character in a nominative.
+  claim if role.case == :nominative
+      and result.verdict is :settled(form)
+      and every own in name.recorded { own.case != role.case } {
+    every each in form.char_list() {
+      each != '\u{fffd}' and (each.is_space() or not is_invisible(each))
+    }
+  }
+
   claim are_distinct_and_in_order(result.forms)
 
   recorded = name.recorded.filter(own => own.case == role.case)

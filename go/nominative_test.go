@@ -19,6 +19,10 @@ func hasLetter(text string, among *unicode.RangeTable) bool {
 	})
 }
 
+func isLostOrInvisible(each rune) bool {
+	return each == unicode.ReplacementChar || (isSpaceOrInvisible(each) && !unicode.Is(unicode.Zs, each))
+}
+
 func isDamaged(text string) bool {
 	text = strings.TrimSpace(text)
 	for _, word := range separator.Split(text, -1) {
@@ -63,6 +67,27 @@ func TestEveryShortNominative(t *testing.T) {
 		for _, text := range texts {
 			if strings.TrimSpace(text) != "" {
 				expectReviewIfDamaged(t, rules, text)
+			}
+		}
+	}
+}
+
+// The sample has a rule for every woman's surname, so only its spelling can hold one up.
+func TestNoNameIsGivenOutWithALostOrInvisibleCharacter(t *testing.T) {
+	rules := sample(t)
+	for each := range unicode.MaxRune + 1 {
+		if !unicode.IsGraphic(each) && !isSpaceOrInvisible(each) {
+			continue // It's unassigned or private, so Go can't say how it looks.
+		}
+		for _, around := range [][2]string{{"", "Ян"}, {"Я", "н"}, {"Ян", ""}} {
+			name := FullName{Surname: Name{Text: around[0] + string(each) + around[1]}}
+			for _, inCase := range []Case{Nominative, Genitive} {
+				for _, options := range []Options{{}, capitals} {
+					got, _ := rules.InflectFullWith(name, Feminine, inCase, options)
+					if strings.ContainsFunc(got.Form, isLostOrInvisible) {
+						t.Fatalf("%+q gave %+q in the %s", name.Surname.Text, got.Form, inCase)
+					}
+				}
 			}
 		}
 	}
