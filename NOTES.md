@@ -23,13 +23,17 @@
 11. The rules only give me a form that every one of the best rules for my name allows.
 12. Asking for capitals never changes whether my name goes to review.
 13. Asking for capitals changes nothing in my name but the capitals of my surname.
+14. Unless I had it recorded that way, my name is never given out with U+FFFD or an invisible
+    character in it.
 
 ## Other rules
 - The nominative is the name itself, in any script, unless a nominative has been recorded.
 - A nominative that isn't blank or recorded goes to review for a stray character if, once tidied, it
-  has a control or formatting character or any line break, no letter of any script, or a word with
-  both Latin and Cyrillic letters. None of the three apostrophes is a letter. The plain hyphen and
-  all of Unicode's spaces separate words, and U+2010 or a dash doesn't.
+  has a control or formatting character or any line break, U+FFFD, an invisible character, no letter
+  of any script, or a word with both Latin and Cyrillic letters. The message is for the first of those
+  that applies, and names the character's code point. Invisible means any character that a blank name
+  may have, other than a space. None of the three apostrophes is a letter. The plain hyphen and all of
+  Unicode's spaces separate words, and U+2010 or a dash doesn't.
 - Spaces around a name are dropped, and it's put in Unicode's NFC. A recorded form is given out
   untidied.
 - A name or a recorded form is blank if it has only spaces and invisible characters, such as a

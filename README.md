@@ -178,8 +178,12 @@ So it's proved that each rule is there, but not what it does. These are only tes
   for the same case contradicts it, the name goes to review.
 - With no record for the case, a blank name goes to review.
 - With no record, the nominative is the name itself, in NFC and without the spaces around it. It goes to
-  review if it's damaged: if it has no letter, a control or formatting character, or a word that mixes
-  Latin and Cyrillic. Other damage, such as a Greek ο or a zero in Шевченко, isn't caught.
+  review if it's damaged: if it has no letter, U+FFFD (the mark of a failed decoding), a control,
+  formatting or other invisible character, or a word that mixes Latin and Cyrillic. Other damage, such
+  as a Greek ο or a zero in Шевченко, isn't caught.
+- A part's nominative never has U+FFFD or an invisible character unless it's recorded. Invisible means
+  any character that a blank name may have, other than a space. For the other cases, and for a surname
+  in capitals, that's only tested.
 - In the other cases, a word's *best rules* are its exceptions, or else those with the longest matching
   ending. It only gets a form that all of them allow. A hyphenated name counts as one word if it has an
   exception of its own.
@@ -202,6 +206,7 @@ So it's proved that each rule is there, but not what it does. These are only tes
 
 Those proofs rely on these jobs, which are only tested:
 - deciding which records depart
+- telling which characters are invisible
 - telling whether a name is blank, damaged or too short, has a character that isn't Ukrainian, or has
   an apostrophe at a word's end
 - dropping the spaces around a name, putting it in NFC, and splitting it at hyphens

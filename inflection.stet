@@ -2,7 +2,6 @@
 
 part proofs/inflection
 
-import unicode
 import ./grammar { Case, Role, VariantNumber, max_variants }
 import ./rulebook { Rulebook }
 import ./rules { Rule, RuleSet, Variant }
@@ -69,7 +68,7 @@ export fn inflect(book: Rulebook, name: Name, role: Role, number: VariantNumber 
       and result.verdict is :settled(form)
       and every own in name.recorded { own.case != role.case } {
     every each in form.char_list() {
-      each != '\u{fffd}' and (each.is_space() or not is_invisible(each))
+      each != '\u{fffd}' and (each.is_space() or not spelling.is_blank(each))
     }
   }
 
@@ -222,18 +221,10 @@ spec fn is_undisputed(own: RecordedForm, recorded: [RecordedForm]) -> Bool {
 // A zero-width space or a NUL looks as empty as a space does, and would leave a gap in a document.
 fn is_blank(text: Str) -> Bool {
   for each in text.chars {
-    if not is_invisible(each) { return false }
+    if not spelling.is_blank(each) { return false }
   }
 
   true
-}
-
-fn is_invisible(character: Char) -> Bool {
-  braille_blank: Char = '\u{2800}'
-  character.is_space()
-    or character == braille_blank
-    or unicode.is_default_ignorable(character)
-    or spelling.is_control_or_format(character)
 }
 
 fn by_record(name: Str, recorded: [RecordedForm]) -> Inflection {

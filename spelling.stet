@@ -6,6 +6,9 @@ import unicode
 const alphabet = "абвгґдеєжзиіїйклмнопрстуфхцчшщьюя".char_list()
 const apostrophe: Char = '’'
 
+// A decoder leaves this in place of what it couldn't read.
+const replacement_character: Char = '\u{fffd}'
+
 // Drops the spaces around a name, and joins a й or an ї that was typed as a letter and a mark.
 pub fn tidy(text: Str) -> List<Char> { unicode.nfc(unicode.trim(text)).char_list() }
 
@@ -71,6 +74,14 @@ pub fn damage(name: [Char]) -> Text? {
     return "{describe(stray)} in {text_of(name)} is a control or formatting character"
   }
 
+  if name.first_where(each => each == replacement_character) is some(stray) {
+    return "{describe(stray)} in {text_of(name)} stands for a character that was lost"
+  }
+
+  if name.first_where(each => is_blank(each) and not each.is_space()) is some(stray) {
+    return "{describe(stray)} in {text_of(name)} is an invisible character"
+  }
+
   if not name.any(each => is_any_letter(each)) { return "\"{text_of(name)}\" has no letter" }
   for word in name.split_where(each => each == '-' or each.is_space()) {
     if has_letter_of(word, :latin) and has_letter_of(word, :cyrillic) {
@@ -81,8 +92,17 @@ pub fn damage(name: [Char]) -> Text? {
   none
 }
 
+// A space, or any other character that can't be seen.
+pub fn is_blank(character: Char) -> Bool {
+  braille_blank: Char = '\u{2800}'
+  character.is_space()
+    or character == braille_blank
+    or unicode.is_default_ignorable(character)
+    or is_control_or_format(character)
+}
+
 // This includes every line break.
-pub fn is_control_or_format(character: Char) -> Bool {
+fn is_control_or_format(character: Char) -> Bool {
   unicode.category(character) is :control | :format | :line_separator | :paragraph_separator
 }
 

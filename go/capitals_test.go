@@ -47,7 +47,7 @@ func TestTheCapitalOfEveryCharacter(t *testing.T) {
 		name := FullName{Surname: Name{Text: "李" + string(each) + "李"}}
 		plain, _ := rules.InflectFull(name, Masculine, Nominative)
 		got, err := rules.InflectFullWith(name, Masculine, Nominative, capitals)
-		if err != nil || got.Form != newer.Replace(strings.ToUpper(plain.Form)) {
+		if (err != nil) != isLostOrInvisible(each) || got.Form != newer.Replace(strings.ToUpper(plain.Form)) {
 			wrong = append(wrong, each)
 		}
 	}

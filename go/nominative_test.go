@@ -8,10 +8,7 @@ import (
 )
 
 // These go by Go's tables, so that they share no mistake with the library's.
-var (
-	unprintable = regexp.MustCompile(`[\p{Cc}\p{Cf}\x{2028}\x{2029}]`)
-	separator   = regexp.MustCompile(`[-\p{Zs}]`)
-)
+var separator = regexp.MustCompile(`[-\p{Zs}]`)
 
 func hasLetter(text string, among *unicode.RangeTable) bool {
 	return strings.ContainsFunc(text, func(each rune) bool {
@@ -30,7 +27,7 @@ func isDamaged(text string) bool {
 			return true
 		}
 	}
-	return unprintable.MatchString(text) || !hasLetter(text, unicode.L)
+	return strings.ContainsFunc(text, isLostOrInvisible) || !hasLetter(text, unicode.L)
 }
 
 func expectReviewIfDamaged(t *testing.T, rules *Rules, text string) {

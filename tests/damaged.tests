@@ -118,3 +118,14 @@ test "a recorded nominative wins, whether it or the name has lost a letter" {
   name = Name { text, recorded: [RecordedForm { case: :nominative, form }] }
   expect outcome(name, :masculine, :nominative) == form
 }
+
+test "a name that's damaged in another way too keeps its doubt, and the message has a code point" {
+  (text, code) = each(
+    ("\u{fffd}\u{fffd}", "U+FFFD"),
+    ("Пет\u{fffd}енк\u{6f}", "U+FFFD"),
+    (".\u{2800}", "U+2800"),
+    ("Пет\u{fffd}енко\u{200b}", "U+200B"),
+  )
+
+  expect nominative(text).starts_with("stray_character: ") and nominative(text).contains(code)
+}
