@@ -202,3 +202,11 @@ test mistake {
   "exception given feminine Ія: Ії/Ію/Іє/Ія _ _ _ _ _"                     => "4: Ії/Ію/Іє/Ія has more than 3 variants"
   "exception surname masculine Кара-Мурза: _ Кара-Мурзі/Карамурзі _ _ _ _" => "4: Карамурзі needs as many hyphens as Кара-Мурза has"
 }
+
+test "a stray hyphen among a line's endings is refused" {
+  line = "ending surname masculine {each("- -ц", "-ц -", "- -")}: mixed"
+  expect compile(concat([sample, line])) fails RuleError {
+    line: 111,
+    message: "the ending - matches every word, so it needs a line of its own",
+  }
+}

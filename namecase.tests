@@ -56,3 +56,20 @@ test womans {
   :surname, "Широка"      => "? ? Широку Широкою ? ?"
   :patronymic, "Іванівна" => "Іванівни Іванівні Іванівну Іванівною Іванівні Іванівно"
 }
+
+fn genitive_with(lines: Str, text: Str) -> Text {
+  book = compiler.compile(concat([sample, lines])) catch e { panic("{e.message}") }
+  role = Role { part: :surname, gender: :masculine, case: :genitive }
+  match inflection.inflect(book, Name { text }, role).verdict {
+    :settled(form) => form
+    :review(review) => "{review.doubt}"
+  }
+}
+
+test "a name that no rule fits waits for review, unless a line gives the ending - by itself" {
+  one = "ending surname masculine -ц: mixed\n"
+  expect genitive_with(one, "Кац") == "Каца" and genitive_with(one, "Кураї") == "no_rule"
+
+  both = "{one}ending surname masculine -: fixed\n"
+  expect genitive_with(both, "Кац") == "Каца" and genitive_with(both, "Кураї") == "Кураї"
+}
