@@ -4,7 +4,7 @@
 import unicode
 import ./grammar { Case, Gender, Part, Role, max_variants }
 import ./rule_format {
-  file_asks_for, gives_case, has_pattern, is_listed, is_one_line, line_asks_for,
+  file_asks_for, gives_case, has_own_line, has_pattern, is_listed, is_one_line, line_asks_for,
 }
 import ./rulebook { Rulebook, RuleId }
 import ./rules { Kind, Rule, StemChange, Variant, Variants }
@@ -48,6 +48,13 @@ export fn compile(source: [u8]) -> Rulebook fails RuleError {
   claim if succeeds {
     every line in lines {
       line.utf8() is some(text) and is_one_line(unicode.nfc(text).char_list())
+    }
+  }
+
+  // An ending that matches every word has its line to itself, however it was written.
+  claim if succeeds {
+    every id: RuleId {
+      if result.has(id) and id.matches_every_word() { has_own_line(lines, id) }
     }
   }
 

@@ -39,6 +39,17 @@ pub spec fn gives_case(body: [Str], case: Case) -> Bool {
   case != :nominative and (body.size != 6 or body[Int(case) - 1] != "_")
 }
 
+// The rule's line has just one word between its genders and its colon.
+pub spec fn has_own_line(lines: [[u8]], id: RuleId) -> Bool {
+  1 <= id.line <= lines.size
+    and lines[id.line - 1].utf8() is some(text)
+    and lists_one_pattern(unicode.nfc(text))
+}
+
+pub spec fn lists_one_pattern(line: Str) -> Bool {
+  unicode.words(line.cut('#').0.cut(':').0).size == 4
+}
+
 // No editor shows any of `line` on a second line.
 pub spec fn is_one_line(line: [Char]) -> Bool {
   every later in 0..line.size {

@@ -23,6 +23,8 @@ pub spec fn RuleId.is_of(self, rule: Rule) -> Bool {
   rule.line == @line and rule.kind == @kind and rule.pattern == @pattern
 }
 
+pub spec fn RuleId.matches_every_word(self) -> Bool { @kind == :ending and @pattern.size == 0 }
+
 pub spec fn Rulebook.has(self, id: RuleId) -> Bool {
   opaque
 
