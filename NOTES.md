@@ -25,6 +25,7 @@
 13. Asking for capitals changes nothing in my name but the capitals of my surname.
 14. Unless I had it recorded that way, my name is never given out with U+FFFD or an invisible
     character in it.
+15. An ending only matches every word if the linguist gave it a line of its own.
 
 ## Other rules
 - The nominative is the name itself, in any script, unless a nominative has been recorded.

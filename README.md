@@ -147,7 +147,7 @@ a class before you use it. Apart from that, the order of lines never affects a f
 |-|-|
 | `change` | How the end of a stem changes. The longest pair that fits is used. If none fits, the stem stays. |
 | `class` | The nominative ending, and what replaces it in the genitive, dative, accusative, instrumental, locative and vocative. `-` is the empty ending, and `+NAME` also changes the stem. |
-| `ending` | For these parts (`surname`, `given`, `patronymic`) and genders, words with any of these endings are in this class. `-` matches every word. |
+| `ending` | For these parts (`surname`, `given`, `patronymic`) and genders, words with any of these endings are in this class. `-` matches every word, and has to be the only ending on its line. |
 | `exception` | These whole names are in this class, or this one name has these six forms. `_` leaves a case to the other rules. |
 
 A column of a class or of a spelled-out exception may list up to three variants, joined by `/` with no
@@ -168,6 +168,7 @@ The Go package and the command that wrap it are only tested.
 - No rule is silently dropped. If a file compiles, each `ending` and `exception` line has a rule for
   every part, gender, case and ending or name that it covers, and there are no other rules.
 - A comment never hides what an editor shows as the next line, whatever kind of line break it has.
+- An ending only matches every word if it's the only one on its line.
 
 So it's proved that each rule is there, but not what it does. These are only tested:
 - that a rule gets the right letters and variants, and every pair of its stem change

@@ -5,6 +5,7 @@ import unicode
 import ./grammar { Case, Gender, Part, Role, max_variants }
 import ./rule_format {
   file_asks_for, gives_case, has_own_line, has_pattern, is_listed, is_one_line, line_asks_for,
+  lists_one_pattern,
 }
 import ./rulebook { Rulebook, RuleId }
 import ./rules { Kind, Rule, StemChange, Variant, Variants }
@@ -69,6 +70,10 @@ export fn compile(source: [u8]) -> Rulebook fails RuleError {
       done.utf8() is some(text) and is_one_line(unicode.nfc(text).char_list())
     }
 
+    invariant every id: RuleId {
+      if compiler.book.has(id) and id.matches_every_word() { has_own_line(lines, id) }
+    }
+
     compiler.line += 1
     text = line.utf8() else fail compiler.error("this line isn't valid UTF-8")
     compiler.read_line(unicode.nfc(text))
@@ -88,6 +93,10 @@ fn Compiler.read_line(edit self, text: Str) {
   claim if succeeds { is_one_line(text.char_list()) }
   claim if succeeds {
     @book.gained(old @book, id => id.line == @line and line_asks_for(text, id))
+  }
+
+  claim if succeeds and not lists_one_pattern(text) {
+    every id: RuleId { not (id.matches_every_word() and line_asks_for(text, id)) }
   }
 
   // Otherwise a comment would hide what the linguist's editor shows as the next line.
@@ -190,6 +199,15 @@ fn Compiler.add_endings(edit self, scope: Scope, endings: [Str], body: [Str]) {
     @book.gained(old @book, id => {
       @is_in(id, :ending, scope) and is_listed(id, endings) and gives_case(body, id.role.case)
     })
+  }
+
+  claim if succeeds and endings.size > 1 {
+    every id: RuleId { not (id.matches_every_word() and is_listed(id, endings)) }
+  }
+
+  // Among others it's most likely a slip, which would settle every name that no rule fits.
+  if endings.size > 1 and endings.has("-") {
+    fail @error("the ending - matches every word, so it needs a line of its own")
   }
 
   [name] = body else fail @error("expected one class after the colon")
