@@ -77,3 +77,23 @@ func TestAThousandPairsForAThousandNames(t *testing.T) {
 		}
 	}
 }
+
+// However a stem change is used, its pairs and its users cost no more together than they do apart.
+func TestMemoryGrowsAsPairsPlusTheirUsers(t *testing.T) {
+	const everyone = " surname,given,patronymic masculine,feminine "
+	for _, user := range []string{
+		"exception" + everyone + "%sіт: k\n",
+		"ending" + everyone + "-%sіт: k\n",
+		"class %s -: -а+c -у+c -а+c -ом+c -ові+c -е+c\n",
+		"class %[1]s -: -%[1]sа+c/-%[1]sу+c - - - - -\nending surname masculine -%[1]sіт: %[1]s\n",
+		"class %[1]s -%[1]s: -а+c - - - - -\nending surname masculine -%[1]s: %[1]s\n",
+	} {
+		peak := func(pairs, users int) int64 {
+			_, megabytes := measured(t, changeAndClass(pairs)+forRoots(users, user), "bases -part surname -form Бббота")
+			return megabytes
+		}
+		if together, apart := peak(400, 400), peak(400, 1)+peak(1, 400); together > apart {
+			t.Errorf("with %q, they took %d MB together and %d MB apart", user, together, apart)
+		}
+	}
+}
