@@ -26,6 +26,8 @@
 14. Unless I had it recorded that way, my name is never given out with U+FFFD or an invisible
     character in it.
 15. An ending only matches every word if the linguist gave it a line of its own.
+16. However long a stem change is, my name gets the longest pair that fits, and a lookup of that form
+    still finds it.
 
 ## Other rules
 - The nominative is the name itself, in any script, unless a nominative has been recorded.

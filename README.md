@@ -246,7 +246,8 @@ to ПетренкО. These are only tested:
 
 tests/model.tests compares inflection and lookup with a plain model, on generated rule files, for any
 part, gender, case and number, in mixed capitals, and with generated records. namecase.tests,
-tests/variants.tests and tests/capitals.tests have real declensions.
+tests/variants.tests and tests/capitals.tests have real declensions. tests/stem_changes.tests checks
+forms and lookups on generated stem changes that classes share.
 
 test/hosts.sh runs the tests of the Go package and the command, which include calls from many
 goroutines, and every kind of call while Go's garbage collector runs. It isn't proved that no call
@@ -256,3 +257,7 @@ On one core, a full name takes about 5 µs. A file of 100,000 spelled-out except
 a gigabyte once it's compiled, or nearly one with three variants in every column. The largest lookup
 that we could make up, with the sample rules and the default limits, takes about 70 MB. With rules
 made to reach the limit on combinations for all three numbers, one takes about 115 MB.
+
+A stem change's pairs are kept once, however many classes, names and endings use it. A small program
+that compiles 1,000 pairs for 1,000 names takes under 10 MB, and about 60 MB with 20,000 of each.
+go/cmd/decline/memory_test.go tests that the two don't multiply.

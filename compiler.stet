@@ -8,7 +8,7 @@ import ./rule_format {
   lists_one_pattern,
 }
 import ./rulebook { Rulebook, RuleId }
-import ./rules { Kind, Rule, StemChange, Variant, Variants }
+import ./rules { Kind, Pair, Rule, StemChange, Variant, Variants }
 import ./spelling
 
 // A mistake in a rule file. Lines are counted from 1.
@@ -31,10 +31,15 @@ spec fn Scope.covers(self, role: Role) -> Bool {
 
 type Compiler {
   line: Int = 0,
-  changes: Map<Text, List<StemChange>> = Map(),
+  changes: Map<Text, Frozen<StemChange>> = Map(),
   classes: Map<Text, Class> = Map(),
   book: Rulebook = Rulebook.new(),
 }
+  // A lookup can undo any stem change that a rule could be given.
+  claim every _, change in @changes { @book.stems.has_pairs(change) }
+  claim every _, class in @classes {
+    every ending in class.endings { @book.has_changes_of(ending.variants) }
+  }
 
 // Compiles the contents of a rule file, which is in UTF-8.
 export fn compile(source: [u8]) -> Rulebook fails RuleError {
@@ -135,7 +140,9 @@ fn inner_break(line: [Char]) -> Char? {
 
 fn Compiler.define_change(edit self, name: Str, pairs: [Str]) {
   // No pair is dropped.
-  claim if succeeds { @changes.get(name) is some(kept) and kept.size == pairs.size }
+  claim if succeeds {
+    @changes.get(name) is some(kept) and kept.pairs.size == pairs.size
+  }
 
   if name.has('/') {
     fail @error("the stem change {name} can't have a / in its name")
@@ -144,18 +151,19 @@ fn Compiler.define_change(edit self, name: Str, pairs: [Str]) {
   if @changes.has(name) { fail @error("the stem change {name} is already defined") }
   if pairs.is_empty() { fail @error("a stem change needs at least one FROM>TO") }
 
-  var changes = List<StemChange>()
+  var change = StemChange { name, pairs: [] }
   for pair in pairs {
     (before, rest) = pair.cut('>')
     after = rest else fail @error("expected FROM>TO, and found {pair}")
     if before.is_empty() or after.is_empty() { fail @error("{pair} needs letters on both sides") }
 
     from = spelling.key_of(@letters(before))
-    if changes.any(change => change.from == from) { fail @error("{before} is changed twice") }
-    changes.push(StemChange { name, from, to: @letters(after) })
+    if change.pairs.any(other => other.from == from) { fail @error("{before} is changed twice") }
+    change.pairs.push(Pair { from, to: @letters(after) })
   }
 
-  @changes[name] = changes
+  @book.add_change(change)
+  @changes[name] = Frozen.of(change)
 }
 
 fn Compiler.define_class(edit self, name: Str, nominative: Str, cells: [Str]) {
@@ -173,15 +181,19 @@ fn Compiler.define_class(edit self, name: Str, nominative: Str, cells: [Str]) {
 
 // Reads a cell such as "-у" or "-ові/-у/-і+soften".
 fn Compiler.class_ending(self, case: Case, cell: Str) -> ClassEnding {
+  claim if succeeds { @book.has_changes_of(result.variants) }
+
   ClassEnding { case, variants: @split_variants(cell).map(text => @class_variant(text)) }
 }
 
 fn Compiler.class_variant(self, text: Str) -> Variant {
-  (ending, change) = text.cut('+')
+  claim if succeeds { @book.stems.covers(result) }
+
+  (ending, rest) = text.cut('+')
   added = @ending(ending)
-  name = change else return Variant { added, stem_changes: [] }
-  stem_changes = @changes.get(name) else fail @error("no stem change {name} is defined above")
-  Variant { added, stem_changes }
+  name = rest else return Variant { added, change: none }
+  change = @changes.get(name) else fail @error("no stem change {name} is defined above")
+  Variant { added, change }
 }
 
 fn Compiler.split_variants(self, cell: Str) -> List<Str> {
@@ -255,6 +267,13 @@ fn Compiler.add_forms(edit self, scope: Scope, name: Str, forms: [Str]) {
 
   key = spelling.key_of(@whole_name(name))
   for at, form in forms {
+    invariant @book.gained(old @book, id => {
+      @is_in(id, :exception, scope)
+        and has_pattern(id, name)
+        and gives_case(forms, id.role.case)
+        and Int(id.role.case) <= at
+    })
+
     if form == "_" { continue }
     @add(scope, columns[at], Rule {
       kind: :exception,
@@ -272,10 +291,12 @@ fn Compiler.spelled_variant(self, name: Str, form: Str) -> Variant {
     fail @error("{form} needs as many hyphens as {name} has")
   }
 
-  Variant { stem_changes: [], added: @whole_name(form) }
+  Variant { change: none, added: @whole_name(form) }
 }
 
 fn Compiler.add_to_class(edit self, scope: Scope, kind: Kind, pattern: [Char], class: Class) {
+  proved require every ending in class.endings { @book.has_changes_of(ending.variants) }
+
   claim if succeeds {
     @book.gained(old @book, id => {
       @is_in(id, kind, scope) and id.pattern == pattern and id.role.case != :nominative
@@ -304,6 +325,8 @@ fn Compiler.add_to_class(edit self, scope: Scope, kind: Kind, pattern: [Char], c
 }
 
 fn Compiler.add(edit self, scope: Scope, case: Case, rule: Rule) {
+  proved require @book.has_changes_of(rule.variants)
+
   claim @book.gained(
     old @book,
     id => id.is_of(rule) and scope.covers(id.role) and id.role.case == case,

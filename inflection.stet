@@ -454,9 +454,9 @@ fn explain(rule: Rule, variant: Variant, key: [Char]) -> Text {
     text.add(", which turns {show_ending(rule.removed)} into {show_ending(variant.added)}")
   }
 
-  if rule.stem_change(variant, key) is some(change) {
-    from = spelling.text_of(change.from)
-    text.add(", and the stem change {change.name} turns {from} into {spelling.text_of(change.to)}")
+  if variant.change is some(change) and rule.pair_for(variant, key) is some(pair) {
+    from = spelling.text_of(pair.from)
+    text.add(", and the stem change {change.name} turns {from} into {spelling.text_of(pair.to)}")
   }
 
   text

@@ -352,7 +352,7 @@ fn guesses(book: Rulebook, form: Str, role: Role) -> List<Text> {
   }
 
   letters = form.char_list()
-  keys = book.reversals_for(role).guesses(spelling.key_of(letters))
+  keys = book.reversals_for(role).guesses(spelling.key_of(letters), book.stems)
   keys.map(key => spelling.respell(key, letters))
 }
 

@@ -1,10 +1,16 @@
 // Runs rules backward, from an inflected word to the words that it might have come from.
 
+import ./changed_tails { ChangedTails, Reading }
 import ./rules { Rule, Variant, replaces_tail }
 import ./spelling
 
 // For each way that an inflected word can end, the ways that its base might. All are keys.
-pub type Reversals { base_tails: Map<List<Char>, List<List<Char>>> = Map(), longest_tail: Size = 0 }
+pub type Reversals {
+  base_tails: Map<List<Char>, List<List<Char>>> = Map(),
+  longest_tail: Size = 0,
+  // The endings that may also have changed the stem.
+  changing: ChangedTails = ChangedTails.new(),
+}
   claim every tail, _ in @base_tails { tail.size <= @longest_tail }
 
 spec fn Reversals.has(self, inflected: [Char], base: [Char]) -> Bool {
@@ -15,15 +21,16 @@ pub spec fn Reversals.undoes(self, rule: Rule) -> Bool {
   every variant in rule.variants { @undoes_variant(rule, variant) }
 }
 
-// It can undo `variant`, with any of its stem changes or with none.
+// It can undo the variant's ending, with its stem change or without.
 pub spec fn Reversals.undoes_variant(self, rule: Rule, variant: Variant) -> Bool {
-  @has(spelling.folded(variant.added), rule.removed) and every change in variant.stem_changes {
-    @has(spelling.folded(change.to + variant.added), change.from + rule.removed)
-  }
+  added = spelling.folded(variant.added)
+  if not @has(added, rule.removed) { return false }
+  change = variant.change else return true
+  @changing.has(added, rule.removed, change.name)
 }
 
 spec fn Reversals.keeps(self, before: Reversals) -> Bool {
-  every tail, bases in before.base_tails {
+  @changing.keeps(before.changing) and every tail, bases in before.base_tails {
     every base in bases { @has(tail, base) }
   }
 }
@@ -43,9 +50,7 @@ fn Reversals.add_variant(edit self, rule: Rule, variant: Variant) {
   claim @undoes_variant(rule, variant) and @keeps(old self)
 
   @add_tail(variant.added, rule.removed)
-  for change in variant.stem_changes {
-    @add_tail(change.to + copy variant.added, change.from + copy rule.removed)
-  }
+  if variant.change is some(change) { @changing.add(variant.added, rule.removed, change.name) }
 }
 
 fn Reversals.add_tail(edit self, inflected: [Char], base: [Char]) {
@@ -57,11 +62,13 @@ fn Reversals.add_tail(edit self, inflected: [Char], base: [Char]) {
 
 // Returns every word that some rule could turn into `form`, and others too: it doesn't ask whether
 // the rule's pattern matches, or whether a better rule does.
-pub fn Reversals.guesses(self, form: [Char]) -> List<List<Char>> {
+pub fn Reversals.guesses(self, form: [Char], stems: ChangedTails) -> List<List<Char>> {
   claim every rule: Rule {
     every variant: Variant {
       every word: List<Char> {
-        if @undoes_variant(rule, variant) and turns_into(rule, variant, word, form) {
+        if @undoes_variant(rule, variant)
+            and stems.covers(variant)
+            and turns_into(rule, variant, word, form) {
           result.has(word)
         }
       }
@@ -86,16 +93,20 @@ pub fn Reversals.guesses(self, form: [Char]) -> List<List<Char>> {
     }
   }
 
+  guesses.extend(changed_tails.guesses(form, stems, @changing))
+
   prove every rule: Rule {
     every variant: Variant {
       every word: List<Char> {
-        if @undoes_variant(rule, variant) and turns_into(rule, variant, word, form) {
+        if @undoes_variant(rule, variant)
+            and stems.covers(variant)
+            and turns_into(rule, variant, word, form) {
           guesses.has(word)
         }
       }
     }
   } by {
-    has_tails(self, rule, variant, word, form)
+    has_tails(self, stems, rule, variant, word, form)
   }
 
   guesses.keys()
@@ -111,23 +122,42 @@ pub spec fn turns_into(rule: Rule, variant: Variant, word: [Char], form: [Char])
     and spelling.folded(rule.apply(variant, word)) == form
 }
 
-// A word and its form differ only in tails that the index has.
-proof fn has_tails(index: Reversals, rule: Rule, variant: Variant, word: [Char], form: [Char]) {
-  require index.undoes_variant(rule, variant) and turns_into(rule, variant, word, form)
+// A word and its form differ only in tails that the indexes have.
+proof fn has_tails(
+  index: Reversals,
+  stems: ChangedTails,
+  rule: Rule,
+  variant: Variant,
+  word: [Char],
+  form: [Char],
+) {
+  require index.undoes_variant(rule, variant) and stems.covers(variant)
+  require turns_into(rule, variant, word, form)
 
   claim any start in 0..=form.size {
     start <= word.size
       and word == form[..start] + word[start..]
       and index.has(form[start..], word[start..])
   }
+    or any reading: Reading {
+      reading.fits(form, stems, index.changing) and word == reading.base(form)
+    }
 
-  if rule.stem_change(variant, word) is some(change) {
-    same_stem(
-      word,
-      rule.apply(variant, word),
-      change.from + rule.removed,
-      change.to + variant.added,
-    )
+  if variant.change is some(change) and rule.pair_for(variant, word) is some(pair) {
+    same_stem(word, rule.apply(variant, word), pair.from + rule.removed, pair.to + variant.added)
+
+    start = word.size - rule.removed.size - pair.from.size
+    reading = Reading {
+      start,
+      end: start + pair.to.size,
+      from: pair.from,
+      removed: rule.removed,
+      change: change.name,
+    }
+
+    prove form[..reading.end][start..] == spelling.folded(pair.to)
+    prove form[reading.end..] == spelling.folded(variant.added)
+    prove reading.fits(form, stems, index.changing) and word == reading.base(form)
   } else {
     same_stem(word, rule.apply(variant, word), rule.removed, variant.added)
   }

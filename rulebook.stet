@@ -1,18 +1,28 @@
 // A compiled rule file.
 
+import ./changed_tails { ChangedTails }
 import ./grammar { Role }
 import ./reversals { Reversals }
-import ./rules { Kind, Rule, RuleSet }
+import ./rules { Kind, Rule, RuleSet, StemChange, Variant }
 
 const no_rules = RuleSet.new()
 const no_reversals = Reversals.new()
 
 // It never changes once it's compiled, so any number of threads may read it.
-pub type Rulebook { sets: Map<Role, RuleSet>, reversals: Map<Role, Reversals> }
+pub type Rulebook {
+  sets: Map<Role, RuleSet>,
+  reversals: Map<Role, Reversals>,
+  // The pairs of every stem change, once for all roles.
+  pub readonly stems: ChangedTails,
+}
   // The index for lookups is never behind the rules.
   claim every role, set in @sets {
     every rule: Rule {
-      if set.has(rule) { @reversals.get(role) is some(index) and index.undoes(rule) }
+      if set.has(rule) {
+        @reversals.get(role) is some(index)
+          and index.undoes(rule)
+          and every variant in rule.variants { @stems.covers(variant) }
+      }
     }
   }
 
@@ -36,13 +46,26 @@ pub spec fn Rulebook.gained(self, before: Rulebook, is_new: fn(RuleId) -> Bool) 
   every id: RuleId { @has(id) == (before.has(id) or is_new(id)) }
 }
 
+pub spec fn Rulebook.has_changes_of(self, variants: [Variant]) -> Bool {
+  every variant in variants { @stems.covers(variant) }
+}
+
 pub fn Rulebook.new() -> Rulebook {
   claim every id: RuleId { not result.has(id) }
 
-  Rulebook { sets: Map(), reversals: Map() }
+  Rulebook { sets: Map(), reversals: Map(), stems: ChangedTails.new() }
+}
+
+pub fn Rulebook.add_change(edit self, change: StemChange) {
+  claim @stems.has_pairs(change) and @stems.keeps(old @stems)
+  claim @gained(old self, _ => false)
+
+  @stems.add_pairs(change)
 }
 
 pub fn Rulebook.add(edit self, role: Role, rule: Rule) {
+  proved require @has_changes_of(rule.variants)
+
   // The rule is added for that role alone, and no other rule is lost.
   claim every each_role: Role {
     every other: Rule {
@@ -61,7 +84,7 @@ pub fn Rulebook.rules_for(self, role: Role) -> read RuleSet { @sets.get(role) el
 
 pub fn Rulebook.reversals_for(self, role: Role) -> read Reversals {
   claim every rule: Rule {
-    if @rules_for(role).has(rule) { result.undoes(rule) }
+    if @rules_for(role).has(rule) { result.undoes(rule) and @has_changes_of(rule.variants) }
   }
 
   @reversals.get(role) else no_reversals

@@ -6,10 +6,16 @@ import ./grammar { max_variants }
 pub type Kind = exception | ending
 
 // Replaces the end of a stem, as к becomes ц in Сороці.
-pub data StemChange { name: Text, from: List<Char>, to: List<Char> }
+pub data Pair { from: List<Char>, to: List<Char> }
 
-// One right way to make a case.
-pub data Variant { stem_changes: List<StemChange>, added: List<Char> }
+pub data StemChange { name: Text, pairs: List<Pair> }
+
+// One right way to make a case. A stem change can be long, so all its variants share one copy.
+pub data Variant { change: Frozen<StemChange>?, added: List<Char> }
+
+fn Variant.pairs(self) -> [Pair] {
+  if @change is some(change) { change.pairs } else { [] }
+}
 
 // The first is the usual one.
 pub type Variants = List<Variant> where 1 <= it.size <= max_variants
@@ -26,40 +32,39 @@ pub data Rule {
   variants: Variants,
 }
 
-// Returns the longest of the variant's stem changes that fits `word`.
-pub fn Rule.stem_change(self, variant: Variant, word: [Char]) -> read StemChange? {
+// Returns the longest pair of the variant's stem change that fits `word`.
+pub fn Rule.pair_for(self, variant: Variant, word: [Char]) -> read Pair? {
   require word.ends_with(@removed)
 
   spec kept = word[..word.size - @removed.size]
-  claim (result is none) == every change in variant.stem_changes { not kept.ends_with(change.from) }
+  claim (result is none) == every pair in variant.pairs() { not kept.ends_with(pair.from) }
   claim if result is some(longest) {
-    variant.stem_changes.has(longest)
+    variant.pairs().has(longest)
       and kept.ends_with(longest.from)
-      and every change in variant.stem_changes {
-        if kept.ends_with(change.from) { change.from.size <= longest.from.size }
+      and every pair in variant.pairs() {
+        if kept.ends_with(pair.from) { pair.from.size <= longest.from.size }
       }
   }
 
   stem = @stem_of(word)
-  at = try variant.stem_changes.find_max_by(
-    change => (stem.ends_with(change.from), change.from.size)
-  )
-  if stem.ends_with(variant.stem_changes[at].from) { variant.stem_changes[at] } else { none }
+  pairs = variant.pairs()
+  at = try pairs.find_max_by(pair => (stem.ends_with(pair.from), pair.from.size))
+  if stem.ends_with(pairs[at].from) { pairs[at] } else { none }
 }
 
 pub fn Rule.apply(self, variant: Variant, word: [Char]) -> List<Char> {
   require word.ends_with(@removed)
 
   // Only the ending and the end of the stem are replaced.
-  claim if @stem_change(variant, word) is some(change) {
-    replaces_tail(word, result, change.from + @removed, change.to + variant.added)
+  claim if @pair_for(variant, word) is some(pair) {
+    replaces_tail(word, result, pair.from + @removed, pair.to + variant.added)
   } else {
     replaces_tail(word, result, @removed, variant.added)
   }
 
   stem = @stem_of(word)
-  change = @stem_change(variant, word) else return stem + variant.added
-  stem[..stem.size - change.from.size] + change.to + variant.added
+  pair = @pair_for(variant, word) else return stem + variant.added
+  stem[..stem.size - pair.from.size] + pair.to + variant.added
 }
 
 pub spec fn replaces_tail(word: [Char], form: [Char], from: [Char], to: [Char]) -> Bool {

@@ -7,7 +7,7 @@ fn rule(kind: Kind, pattern: Str, line: Int) -> Rule {
     line,
     class: none,
     removed: [],
-    variants: [Variant { stem_changes: [], added: [] }],
+    variants: [Variant { change: none, added: [] }],
   }
 }
 
@@ -39,11 +39,11 @@ test "the empty ending matches any word" {
 }
 
 fn genitive(word: Str) -> Text {
-  stem_changes = [("ец", "ц"), ("лец", "льц"), ("єц", "йц")].map(((from, to)) => {
-    StemChange { name: "fleeting", from: from.char_list(), to: to.char_list() }
+  pairs = [("ец", "ц"), ("лец", "льц"), ("єц", "йц")].map(((from, to)) => {
+    Pair { from: from.char_list(), to: to.char_list() }
   })
 
-  variant = Variant { stem_changes, added: ['я'] }
+  variant = Variant { change: Frozen.of(StemChange { name: "fleeting", pairs }), added: ['я'] }
   soft = Rule { ..rule(:ending, "ь", 1), removed: ['ь'], variants: [variant] }
   text_of(soft.apply(variant, word.char_list()))
 }
