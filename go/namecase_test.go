@@ -6,9 +6,11 @@ import (
 	"math"
 	"os"
 	"reflect"
+	"slices"
 	"strings"
 	"sync"
 	"testing"
+	"time"
 )
 
 func sample(t testing.TB) *Rules {
@@ -290,4 +292,16 @@ func TestManyGoroutinesAndClose(t *testing.T) {
 	warm.Wait()
 	rules.Close()
 	done.Wait()
+}
+
+// Many rules share one stem change, so calls mustn't disturb each other by using it.
+func TestManyGoroutinesAndOneStemChange(t *testing.T) {
+	rules := sample(t)
+	whileCollecting(t, time.Second, func(int) {
+		got, _ := rules.Inflect(Name{Text: "Ольга"}, Given, Feminine, Dative)
+		expect(t, got.Form, "Ользі")
+
+		found, _ := rules.BaseNames(Query{Form: "Ользі", Part: Given})
+		expect(t, slices.ContainsFunc(found, func(base BaseName) bool { return base.Name.Text == "Ольга" }), true)
+	})
 }
