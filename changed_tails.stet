@@ -61,8 +61,6 @@ fn ChangedTails.replacements(self, form: [Char]) -> List<Replacement> {
 
   var found = List<Replacement>()
   for start in max(form.size - @longest_tail, 0)..form.size + 1 {
-    invariant every done in 0..start { @are_listed(found, form, done) }
-
     tails = @base_tails.get(form[start..]) else continue
     for base, changes in tails { found.push(Replacement { start, base, changes }) }
   }

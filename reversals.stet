@@ -1,7 +1,7 @@
 // Runs rules backward, from an inflected word to the words that it might have come from.
 
 import ./changed_tails { ChangedTails, Reading }
-import ./rules { Rule, Variant, replaces_tail }
+import ./rules { Rule, Variant }
 import ./spelling
 
 // For each way that an inflected word can end, the ways that its base might. All are keys.
@@ -144,8 +144,6 @@ proof fn has_tails(
     }
 
   if variant.change is some(change) and rule.pair_for(variant, word) is some(pair) {
-    same_stem(word, rule.apply(variant, word), pair.from + rule.removed, pair.to + variant.added)
-
     start = word.size - rule.removed.size - pair.from.size
     reading = Reading {
       start,
@@ -155,19 +153,6 @@ proof fn has_tails(
       change: change.name,
     }
 
-    prove form[..reading.end][start..] == spelling.folded(pair.to)
-    prove form[reading.end..] == spelling.folded(variant.added)
     prove reading.fits(form, stems, index.changing) and word == reading.base(form)
-  } else {
-    same_stem(word, rule.apply(variant, word), rule.removed, variant.added)
   }
-}
-
-proof fn same_stem(word: [Char], made: [Char], from: [Char], to: [Char]) {
-  require spelling.folded(word) == word and replaces_tail(word, made, from, to)
-
-  spec start = word.size - from.size
-  spec form = spelling.folded(made)
-  claim start <= form.size and form[start..] == spelling.folded(to)
-  claim word[start..] == from and word == form[..start] + word[start..]
 }

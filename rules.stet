@@ -67,7 +67,7 @@ pub fn Rule.apply(self, variant: Variant, word: [Char]) -> List<Char> {
   stem[..stem.size - pair.from.size] + pair.to + variant.added
 }
 
-pub spec fn replaces_tail(word: [Char], form: [Char], from: [Char], to: [Char]) -> Bool {
+spec fn replaces_tail(word: [Char], form: [Char], from: [Char], to: [Char]) -> Bool {
   word.ends_with(from) and form == word[..word.size - from.size] + to
 }
 
