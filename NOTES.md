@@ -1,11 +1,5 @@
 # Notes
 
-## Open questions
-- Should a surname's recorded form be put in capitals too? The ticket on capitals makes no exception
-  for it, but doesn't name rule 1, which gives a recorded form exactly as it was recorded. So rule 1
-  stands: with the dative recorded as Шевченкові, asking for capitals gives Шевченкові Тарасові.
-  Changing that means rewording rule 1.
-
 ## Rules that must always hold
 1. If I have had a form of my name recorded, that's the form I get, exactly as it was recorded.
 2. An exception for my name beats every ending, and a longer ending beats a shorter one.

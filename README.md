@@ -79,6 +79,10 @@ A base has to inflect back to the form byte for byte. So the rules find none for
 around it, and the sample rules, which write Любов’ю, find none for the instrumental Любов'ю with a
 plain apostrophe.
 
+**A lookup leaves out a name that would go to review,** so even a list of one base may lack the real
+name. By the sample rules, the masculine instrumental Литвином leads only to Литвино. A lookup's time
+grows with the number of names on file, since it inflects each of them.
+
 ## Variants
 
 A case can have up to three right forms, such as the datives Тарасові and Тарасу. `Inflect` and
@@ -119,6 +123,9 @@ only in capitals if the record is.
 
 ## Recorded forms
 
+**A recorded form isn't checked for damage.** Unless it's blank or another contradicts it, it's given
+out exactly as it is, even with U+FFFD, an invisible character or a line break in it.
+
 A recorded form *departs* if the rules offer at least one form for its case, and it's none of them.
 They offer every variant of any of the best rules, in any combination for a hyphenated name's words,
 and in the nominative they offer the name itself. Forms are compared without the spaces around them,
@@ -154,6 +161,12 @@ A column of a class or of a spelled-out exception may list up to three variants,
 spaces, as in `-ові/-у/-і+soften`. The first is the usual one, and a stem change belongs to its own
 variant alone. These are mistakes: an empty variant, a fourth, `_` among variants, and a `/` in a stem
 change's name.
+
+**Spaces separate an exception's names,** so Ван Гог is two names there.
+
+**Every word of a hyphenated name is inflected,** unless the whole name has an exception for that case.
+So a first word that never changes, such as Тер in Тер-Петросян, needs an exception, as in
+`exception surname masculine,feminine Тер: fixed`.
 
 If an ending can go two ways, and only one is right for a given name, give it two lines. Its names
 then go to review in just the cases where the two lines' usual forms disagree.

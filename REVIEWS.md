@@ -1,5 +1,9 @@
 # Reviews
 
+The owner has closed all the questions of the two reviews below. Three were fixed: a nominative with
+U+FFFD or an invisible character, a stray hyphen among endings, and a long stem change's memory. The
+others stand as they are.
+
 ## 2027-01-07, at b6fbeef
 
 **No bug found.**
