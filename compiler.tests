@@ -1,3 +1,5 @@
+import ./tests/helpers { compiled, sample }
+
 const definitions = """
   # Each test adds its own lines, from line 4 on.
   change soften: г>з к>ц х>с
@@ -17,37 +19,38 @@ fn forms(book: Rulebook, name: Str) -> Text {
     .join(" ")
 }
 
-fn compiled(lines: Str) -> Rulebook { compile("{definitions}\n{lines}") }
-
 test "an ending gets its class's forms and stem changes" {
-  book = compiled("ending given feminine -а: hard-a  # Ганна, Ольга")
+  book = compiled(definitions, "ending given feminine -а: hard-a  # Ганна, Ольга")
   expect forms(book, "ганна") == "ганни ганні ганну ганною ганні ганно"
   expect forms(book, "ольга") == "ольги ользі ольгу ольгою ользі ольго"
 }
 
 test "a line applies only to the parts and genders that it names" {
-  book = compiled("ending surname,given,given feminine -а: hard-a")
+  book = compiled(definitions, "ending surname,given,given feminine -а: hard-a")
   role = Role { part: each(Part.all), gender: each(Gender.all), case: :dative }
   is_named = role.part != :patronymic and role.gender == :feminine
   expect book.rules_for(role).best_for("ганна".char_list()).size == if is_named { 1 } else { 0 }
 }
 
 test "an exception can put names in a class" {
-  book = compiled("exception given feminine Ольга Анна-Віка: hard-a")
+  book = compiled(definitions, "exception given feminine Ольга Анна-Віка: hard-a")
   expect forms(book, "ольга") == "ольги ользі ольгу ольгою ользі ольго"
   expect forms(book, "анна-віка").starts_with("анна-віки анна-віці ")
 }
 
 test "an exception can spell out some forms, and leave the rest to the endings" {
-  book =
-    compiled("ending given feminine -а: hard-a\nexception given feminine Інга: _ Інгі _ _ Інгі _")
+  book = compiled(
+    definitions,
+    "ending given feminine -а: hard-a\nexception given feminine Інга: _ Інгі _ _ Інгі _",
+  )
   expect forms(book, "інга") == "інги інгі інгу інгою інгі інго"
 }
 
 test "the last pair of a long stem change is used too" {
   pairs = "бвгґджзклмнпрстфхцчш".char_list().map(letter => "{letter}>{letter}{letter}").join(" ")
   book = compiled(
-    "change double: {pairs}\nclass long -а: -и - - - - -о+double\nending given feminine -а: long"
+    definitions,
+    "change double: {pairs}\nclass long -а: -и - - - - -о+double\nending given feminine -а: long",
   )
   expect forms(book, "даша") == "даши даш даш даш даш дашшо"
 }
@@ -79,13 +82,15 @@ test "no kind of line break lets a comment hide a rule" {
 
 test "a line break with nothing after it hides nothing" {
   line_break = each(breaks)
-  book =
-    compiled("{line_break}\n# note{line_break} \r\nending given feminine -а: hard-a{line_break}")
+  book = compiled(
+    definitions,
+    "{line_break}\n# note{line_break} \r\nending given feminine -а: hard-a{line_break}",
+  )
   expect forms(book, "ганна") == "ганни ганні ганну ганною ганні ганно"
 }
 
 fn mistake(line: Str) -> Text {
-  _ = compiled(line) catch e { return "{e.line}: {e.message}" }
+  _ = compile("{definitions}\n{line}") catch e { return "{e.line}: {e.message}" }
   "none"
 }
 
@@ -124,8 +129,6 @@ test mistake {
   "exception given feminine Ія: hard-a"      => "4: ія doesn't end in -а, as hard-a needs"
   "exception given feminine Лі-А: hard-a"    => "4: hard-a would leave Лі-А with no stem"
 }
-
-const sample: [u8] = embed "rules/sample.rules"
 
 test "a mistake is refused with its own line, wherever it is in a file" {
   line_end = each("\n", "\r\n")
@@ -169,7 +172,7 @@ test mistake {
 }
 
 test "a column keeps its variants in order, each with its own stem change" {
-  book = compiled("""
+  book = compiled(definitions, """
     class a/b -а: -и/- -і+soften/-і/-у -у/-у -ою -і/-у/-і+soften -о
     ending given feminine -а: a/b
     exception given feminine Інга: _ Інгі/Інзі _ _ _ Інго/Інга/Інже

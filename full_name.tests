@@ -1,5 +1,4 @@
-import ./compiler
-import ./inflection { RecordedForm }
+import ./tests/helpers { compiled, with_records }
 
 // Each part has another dative, so a part that got the wrong rules would show.
 const source = """
@@ -15,8 +14,7 @@ const roman = Name { text: "Роман" }
 const ivanovych = Name { text: "Іванович" }
 
 fn dative(name: FullName, gender: Gender = :masculine) -> FullInflection {
-  book = compiler.compile(source) catch e { panic("{e.message}") }
-  inflect_full(book, name, gender, :dative)
+  inflect_full(compiled(source), name, gender, :dative)
 }
 
 expect dative(FullName { surname: roman, given: roman, patronymic: ivanovych }).verdict
@@ -35,7 +33,7 @@ test "one part in doubt holds up the whole name, until its form is recorded" {
   expect held.verdict == :review(Review { doubt: :no_rule, message: "no rule fits Лука" })
   expect held.surname?.verdict == :settled("Роману")
 
-  given = Name { text: "Лука", recorded: [RecordedForm { case: :dative, form: "Луці" }] }
+  given = with_records("Лука", [(:dative, "Луці")])
   expect dative(FullName { surname: roman, given }).verdict == :settled("Роману Луці")
 }
 
@@ -56,9 +54,9 @@ test "a part that can't be seen holds up the whole name, as its text or as its r
     "\u{1f}",
     "\u{2800}",
   )
-  recorded = Name { text: "Роман", recorded: [RecordedForm { case: :nominative, form: unseen }] }
+  recorded = with_records("Роман", [(:nominative, unseen)])
   name = FullName { surname: roman, given: each(Name { text: unseen }, recorded) }
-  book = compiler.compile(source)
+  book = compiled(source)
   expect inflect_full(book, name, :masculine, :nominative).verdict
     is :review(Review { doubt: :blank, .. })
 }

@@ -1,5 +1,5 @@
-import ./compiler
 import ./verdicts { Review, Verdict }
+import ./tests/helpers { compiled, with_records }
 
 const source = """
   change soften: г>з к>ц х>с
@@ -19,8 +19,7 @@ const source = """
   """
 
 fn inflected(name: Name, case: Case) -> Inflection {
-  book = compiler.compile(source) catch e { panic("{e.message}") }
-  inflect(book, name, Role { part: :surname, gender: :masculine, case })
+  inflect(compiled(source), name, Role { part: :surname, gender: :masculine, case })
 }
 
 fn outcome(name: Name, case: Case) -> Text {
@@ -67,7 +66,7 @@ test surname {
 }
 
 fn with_datives(text: Str, forms: [Str], case: Case) -> Text {
-  outcome(Name { text, recorded: forms.map(form => RecordedForm { case: :dative, form }) }, case)
+  outcome(with_records(text, forms.map(form => (Case.dative, form))), case)
 }
 
 test with_datives {
@@ -112,8 +111,8 @@ test "each word and each rule that's equally good has a reason" {
 }
 
 fn genitive_by(rule_file: Str, text: Str) -> Verdict {
-  book = compiler.compile(rule_file) catch e { panic("{e.message}") }
-  inflect(book, Name { text }, Role { part: :given, gender: :feminine, case: :genitive }).verdict
+  role = Role { part: :given, gender: :feminine, case: :genitive }
+  inflect(compiled(rule_file), Name { text }, role).verdict
 }
 
 test "a word goes to review if even one of its best rules would leave no stem" {

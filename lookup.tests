@@ -1,12 +1,6 @@
-import ./compiler
-import ./inflection { RecordedForm }
+import ./tests/helpers { compiled, sample, with_records }
 
-const sample: [u8] = embed "rules/sample.rules"
-
-fn search(query: Query) -> List<BaseName> {
-  book = compiler.compile(sample) catch e { panic("{e.message}") }
-  base_names(book, query)
-}
+fn search(query: Query) -> List<BaseName> { base_names(compiled(sample), query) }
 
 fn mans_surname(form: Str, case: Case) -> Query {
   Query { form, part: :surname, gender: :masculine, case, max_combinations: 100 }
@@ -72,7 +66,7 @@ test "with no gender or case, a name that never changes is listed in all fourtee
 }
 
 test "a name on file is found by its recorded form, and not by the form that it overrules" {
-  name = Name { text: "Кравець", recorded: [RecordedForm { case: :genitive, form: "Кравеця" }] }
+  name = with_records("Кравець", [(:genitive, "Кравеця")])
   found = search(Query { ..mans_surname("Кравеця", :genitive), on_file: [name, name] })
   expect found.map(base => base.name.text) == ["Кравеець", "Кравецй", "Кравець", "Кравецьо"]
   expect found[2].name == name and found[2].reasons[0].source == :recorded
@@ -84,23 +78,19 @@ test "a name on file is found by its recorded form, and not by the form that it 
 
 test "a name on file is found in a case that has no record, unless a record departs" {
   query = mans_surname("Кравцю", :dative)
-  expect texts(Query { ..query, on_file: [on_file("Кравець", :genitive, "Кравця")] })
+  expect texts(Query { ..query, on_file: [with_records("Кравець", [(:genitive, "Кравця")])] })
     == "Кравець Кравцй Кравць Кравцьо Кравцю"
-  expect texts(Query { ..query, on_file: [on_file("Кравець", :genitive, "Кравеця")] })
+  expect texts(Query { ..query, on_file: [with_records("Кравець", [(:genitive, "Кравеця")])] })
     == "Кравцй Кравць Кравцьо Кравцю"
 }
 
-fn on_file(text: Str, case: Case, form: Str) -> Name {
-  Name { text, recorded: [RecordedForm { case, form }] }
-}
-
 test "every name on file is set aside, and not just the first" {
-  names = ["Кравцй", "Кравець", "Кравцьо"].map(text => on_file(text, :genitive, "{text}а"))
+  names = ["Кравцй", "Кравець", "Кравцьо"].map(text => with_records(text, [(:genitive, "{text}а")]))
   expect texts(Query { ..mans_surname("Кравця", :genitive), on_file: names }) == "Кравць"
 }
 
 test "a recorded nominative overrules the name itself" {
-  name = on_file("Кравець", :nominative, "Кравец")
+  name = with_records("Кравець", [(:nominative, "Кравец")])
   expect texts(Query { ..mans_surname("Кравець", :nominative), on_file: [name] }) == ""
   expect search(Query { ..mans_surname("Кравец", :nominative), on_file: [name] })
       .map(base => base.name)
@@ -108,13 +98,16 @@ test "a recorded nominative overrules the name itself" {
 }
 
 test "a name on file is the same name with spaces around it, or with й as a letter and a mark" {
-  name = on_file(each("Гай", " Гай\u{a0}", "Гаи\u{306}"), :genitive, "Гайя")
+  name = with_records(each("Гай", " Гай\u{a0}", "Гаи\u{306}"), [(:genitive, "Гайя")])
   expect surnames("Гая", :genitive) == "Гай Гаь Гаьо"
   expect texts(Query { ..mans_surname("Гая", :genitive), on_file: [name] }) == "Гаь Гаьо"
 }
 
 test "two people with one name are each found by their own form" {
-  names = [on_file("Кравець", :genitive, "Кравеця"), on_file("Кравець", :dative, "Кравцю")]
+  names = [
+    with_records("Кравець", [(:genitive, "Кравеця")]),
+    with_records("Кравець", [(:dative, "Кравцю")]),
+  ]
   at = each(0, 1)
   query = Query { ..mans_surname(["Кравеця", "Кравця"][at], :genitive), on_file: names }
   expect search(query).map(base => base.name).filter(name => name.text == "Кравець") == [names[at]]
@@ -122,7 +115,8 @@ test "two people with one name are each found by their own form" {
 
 // The bases of a man's surname, with a * after each that has records.
 fn beside(filed: [(Str, Case, Str)], form: Str, case: Case) -> Text {
-  names = filed.map(((text, recorded_case, recorded)) => on_file(text, recorded_case, recorded))
+  names =
+    filed.map(((text, recorded_case, recorded)) => with_records(text, [(recorded_case, recorded)]))
   found = search(Query { ..mans_surname(form, case), on_file: names })
   found.map(base => base.name.text + "*".repeat(base.name.recorded.size)).join(" ")
 }
@@ -173,8 +167,7 @@ test "a form of 200 code points is looked up, and a longer one is refused though
   expect surnames("{base}ба", :genitive) fails FormTooLong { limit: 200 }
 
   role = Role { part: :surname, gender: :masculine, case: :genitive }
-  expect inflect(compiler.compile(sample), Name { text: "{base}б" }, role).verdict
-    == :settled("{base}ба")
+  expect inflect(compiled(sample), Name { text: "{base}б" }, role).verdict == :settled("{base}ба")
 }
 
 test "a form's length is in code points as it's given, whatever tidying would leave" {
@@ -195,7 +188,7 @@ fn mans_given(form: Str, case: Case) -> Query { Query { ..mans_surname(form, cas
 
 fn beside_taras(record: (Case, Str)?, dative: Str) -> Text {
   var query = mans_given(dative, :dative)
-  if record is some((case, form)) { query.on_file.push(on_file("Тарас", case, form)) }
+  if record is some((case, form)) { query.on_file.push(with_records("Тарас", [(case, form)])) }
   numbered(search(query)).join(", ")
 }
 
@@ -234,14 +227,14 @@ test "a third variant leads back to its base, unless an exception overrules it" 
     """
 
   query = mans_given("Олезі", :locative)
-  expect numbered(base_names(compiler.compile(rule_file), query)) == ["Олег 3"]
+  expect numbered(base_names(compiled(rule_file), query)) == ["Олег 3"]
 
   exception = "exception given masculine Олег: _ _ _ _ Олегові Олеже/Олегу"
-  expect base_names(compiler.compile("{rule_file}\n{exception}"), query).is_empty()
+  expect base_names(compiled(rule_file, exception), query).is_empty()
 }
 
 test "the limit on combinations applies to each number by itself" {
-  book = compiler.compile("""
+  book = compiled("""
     exception given masculine Ян: _ Яну/Янові _ _ _ _
     exception given masculine Яно: _ Янові/Яну _ _ _ _
     exception given masculine Яне: _ Яневі/Яну _ _ _ _
@@ -256,7 +249,7 @@ test "the limit on combinations applies to each number by itself" {
 }
 
 test "a hyphenated form is found by a number that isn't the lowest for any of its words" {
-  book = compiler.compile("""
+  book = compiled("""
     exception given masculine Ян: _ Янові/Яну/Яну _ _ _ _
     exception given masculine Лев: _ Левові/Леву _ _ _ _
     """)

@@ -2,12 +2,11 @@
 
 import ./grammar { Case, Gender, Part, Role }
 import ./inflection { Name }
-
-const sample: [u8] = embed "rules/sample.rules"
+import ./tests/helpers { compiled, sample }
 
 // The six cases after the nominative, with "?" for one that goes to review.
 fn declined(part: Part, gender: Gender, text: Str) -> Text {
-  book = compiler.compile(sample) catch e { panic("line {e.line}: {e.message}") }
+  book = compiled(sample)
   forms = Case.all[1..].map(case => {
     verdict = inflection.inflect(book, Name { text }, Role { part, gender, case }).verdict
     :settled(form) = verdict else return "?"
@@ -58,7 +57,7 @@ test womans {
 }
 
 fn genitive_with(lines: Str, text: Str) -> Text {
-  book = compiler.compile(concat([sample, lines])) catch e { panic("{e.message}") }
+  book = compiled(sample, lines)
   role = Role { part: :surname, gender: :masculine, case: :genitive }
   match inflection.inflect(book, Name { text }, role).verdict {
     :settled(form) => form

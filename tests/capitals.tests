@@ -1,12 +1,10 @@
 // A full name whose surname is asked for in capitals, by the sample rules.
 
-import ../compiler
 import ../full_name { FullInflection, FullName, VariantNumbers, inflect_full }
 import ../grammar { Case, Gender }
-import ../inflection { Name, RecordedForm }
+import ../inflection { Name }
 import ../verdicts { Inflection }
-
-const sample: [u8] = embed "../rules/sample.rules"
+import ./helpers { compiled, listed, sample, with_records }
 
 // An empty text is a part that the person doesn't have.
 fn named(surname: Str, given: Str = "", patronymic: Str = "") -> FullName {
@@ -23,17 +21,11 @@ fn asked(
   gender: Gender = :masculine,
   numbers: VariantNumbers = VariantNumbers {},
 ) -> FullInflection {
-  book = compiler.compile(sample) catch e { panic("{e.message}") }
-  inflect_full(book, name, gender, case, numbers, surname_in_capitals: true)
+  inflect_full(compiled(sample), name, gender, case, numbers, surname_in_capitals: true)
 }
 
 fn unasked(name: FullName, case: Case) -> FullInflection {
-  book = compiler.compile(sample) catch e { panic("{e.message}") }
-  inflect_full(book, name, :masculine, case)
-}
-
-fn listed(answer: Inflection) -> Text {
-  answer.forms.map(each => "{each.form} ({each.number})").join(", ")
+  inflect_full(compiled(sample), name, :masculine, case)
 }
 
 test "the surname is in capitals in the full name, its own form and its list, with any number" {
@@ -94,24 +86,21 @@ test "a person with no surname gets the same answer as without asking" {
   expect asked(name, :dative) == unasked(name, :dative)
 }
 
-fn with_record(surname: Str, case: Case, form: Str) -> FullName {
-  own = Name { text: surname, recorded: [RecordedForm { case, form }] }
-  FullName { surname: own, given: Name { text: "Тарас" } }
-}
+fn with_taras(surname: Name) -> FullName { FullName { surname, given: Name { text: "Тарас" } } }
 
 test "a recorded form stays exactly as it was recorded" {
   case = each(Case.all)
   form = each("Шевченкові", " де Шевченко")
-  name = with_record("Шевченко", case, form)
+  name = with_taras(with_records("Шевченко", [(case, form)]))
   expect asked(name, case).surname?.verdict == :settled(form)
   expect asked(name, case) == unasked(name, case)
 }
 
 test "a record for another case doesn't stop the capitals, or lose its review" {
-  expect asked(with_record("Шевченко", :genitive, "Шевченка"), :dative).verdict
+  expect asked(with_taras(with_records("Шевченко", [(:genitive, "Шевченка")])), :dative).verdict
     == :settled("ШЕВЧЕНКУ Тарасові")
 
-  departing = with_record("Кіт", :genitive, "Кота")
+  departing = with_taras(with_records("Кіт", [(:genitive, "Кота")]))
   expect asked(departing, :nominative).verdict == :settled("КІТ Тарас")
   expect asked(departing, :dative).verdict is :review(_)
   expect asked(departing, :dative) == unasked(departing, :dative)

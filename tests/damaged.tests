@@ -1,12 +1,10 @@
 // Names that arrive with something in them that doesn't belong there.
 
-import ../compiler
 import ../full_name { FullName, inflect_full }
 import ../grammar { Case, Gender, Role }
-import ../inflection { Name, RecordedForm, inflect }
+import ../inflection { Name, inflect }
 import ../lookup { Query, base_names }
-
-const sample: [u8] = embed "../rules/sample.rules"
+import ./helpers { compiled, sample, with_records }
 
 const exceptions = """
   exception surname feminine Канту': fixed
@@ -15,7 +13,7 @@ const exceptions = """
   """
 
 fn outcome(name: Name, gender: Gender, case: Case) -> Text {
-  book = compiler.compile(concat([sample, exceptions])) catch e { panic("{e.message}") }
+  book = compiled(sample, exceptions)
   match inflect(book, name, Role { part: :surname, gender, case }).verdict {
     :settled(form) => form
     :review(review) => "{review.doubt}: {review.message}"
@@ -47,7 +45,7 @@ test surname {
 }
 
 test "a recorded form settles a name in quotes, exactly as it's recorded" {
-  name = Name { text: "'Лісова'", recorded: [RecordedForm { case: :dative, form: "'Лісовій'" }] }
+  name = with_records("'Лісова'", [(:dative, "'Лісовій'")])
   expect outcome(name, :feminine, :dative) == "'Лісовій'"
 }
 
@@ -77,7 +75,7 @@ test nominative {
 
 test "a recorded nominative settles damaged text, exactly as it's recorded" {
   text = each("-", "Шевченк\u{6f}", "Шев\nченко ")
-  name = Name { text, recorded: [RecordedForm { case: :nominative, form: text }] }
+  name = with_records(text, [(:nominative, text)])
   expect outcome(name, :masculine, :nominative) == text
 }
 
@@ -86,7 +84,7 @@ test "a nominative that has lost a letter is given out by no call" {
   expect nominative(text)
     == "stray_character: \"\u{fffd}\" (U+FFFD) in {text} stands for a character that was lost"
 
-  book = compiler.compile(sample)
+  book = compiled(sample)
   name = FullName { surname: Name { text }, given: Name { text: "Тарас" } }
   full = inflect_full(book, name, :masculine, :nominative, surname_in_capitals: each(false, true))
   expect full.verdict is :review(_) and full.given?.verdict == :settled("Тарас")
@@ -115,7 +113,7 @@ test nominative {
 
 test "a recorded nominative wins, whether it or the name has lost a letter" {
   (text, form) = each(("Петренко", "Пет\u{fffd}енко"), ("Пет\u{fffd}енко", "Петренко"))
-  name = Name { text, recorded: [RecordedForm { case: :nominative, form }] }
+  name = with_records(text, [(:nominative, form)])
   expect outcome(name, :masculine, :nominative) == form
 }
 

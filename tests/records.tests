@@ -1,19 +1,13 @@
 // What a form that's recorded for one case does to the other cases.
 
-import ../compiler
 import ../full_name { FullName, inflect_full }
 import ../grammar { Case, Gender, Part, Role }
-import ../inflection { Name, RecordedForm, inflect }
+import ../inflection { Name, inflect }
 import ../lookup { Query, base_names }
-
-const sample: [u8] = embed "../rules/sample.rules"
-
-fn with_records(text: Str, records: [(Case, Str)]) -> Name {
-  Name { text, recorded: records.map(((case, form)) => RecordedForm { case, form }) }
-}
+import ./helpers { compiled, sample, with_records }
 
 fn outcome(rule_file: [u8], name: Name, part: Part, gender: Gender, case: Case) -> Text {
-  book = compiler.compile(rule_file) catch e { panic("{e.message}") }
+  book = compiled(rule_file)
   match inflect(book, name, Role { part, gender, case }).verdict {
     :settled(form) => form
     :review(review) => "{review.doubt}"
@@ -61,7 +55,7 @@ test surname {
 }
 
 test "the review names the first record that departs, and has the rules' reasons" {
-  book = compiler.compile(sample)
+  book = compiled(sample)
   role = Role { part: :surname, gender: :masculine, case: :dative }
   name = with_records("Кіт", [(:vocative, "Кіте"), (:genitive, "Кота"), (:nominative, "Кот")])
   held = inflect(book, name, role)
@@ -77,13 +71,13 @@ test "a record that departs holds up the full name, but not its other parts" {
     given: Name { text: "Іван" },
   }
 
-  held = inflect_full(compiler.compile(sample), name, :masculine, :dative)
+  held = inflect_full(compiled(sample), name, :masculine, :dative)
   expect held.verdict is :review(_)
   expect held.given?.verdict == :settled("Іванові")
 }
 
 test "a lookup doesn't suggest a name in a case that its record holds up" {
-  book = compiler.compile(sample)
+  book = compiled(sample)
   query = Query {
     form: "Кіту",
     part: :surname,

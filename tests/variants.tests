@@ -1,12 +1,10 @@
 // Cases that have more than one right form. All the names are men's.
 
-import ../compiler
 import ../full_name { FullInflection, FullName, VariantNumbers, inflect_full }
 import ../grammar { Case, Part, Role, VariantNumber }
-import ../inflection { Name, RecordedForm, inflect }
+import ../inflection { Name, inflect }
 import ../verdicts { Inflection }
-
-const sample: [u8] = embed "../rules/sample.rules"
+import ./helpers { compiled, listed, sample, with_records }
 
 const one_class = """
   change soften: г>з
@@ -23,7 +21,7 @@ const second_class = """
 
 // The answers for 1, 2 and 3.
 fn answers(rule_file: [u8], name: Name, part: Part, case: Case) -> List<Inflection> {
-  book = compiler.compile(rule_file) catch e { panic("{e.message}") }
+  book = compiled(rule_file)
   [1, 2, 3].map(number => inflect(book, name, Role { part, gender: :masculine, case }, number))
 }
 
@@ -69,7 +67,7 @@ test "a variant that the rules share doesn't settle a word whose usual form they
 }
 
 test "a recorded form ignores the number" {
-  name = Name { text: "Олег", recorded: [RecordedForm { case: :locative, form: "Олегу" }] }
+  name = with_records("Олег", [(:locative, "Олегу")])
   expect outcomes(answers_with("", name, :locative)) == "Олегу Олегу Олегу"
 }
 
@@ -136,7 +134,7 @@ test "a review names the usual forms, whatever the number" {
 }
 
 fn shevchenko(case: Case, numbers: VariantNumbers = VariantNumbers {}) -> FullInflection {
-  book = compiler.compile(sample) catch e { panic("{e.message}") }
+  book = compiled(sample)
   name = FullName {
     surname: Name { text: "Шевченко" },
     given: Name { text: "Тарас" },
@@ -160,12 +158,8 @@ test "each part of a full name has its own number" {
   expect shevchenko(:genitive, for_each_part(2)).verdict == :settled("Шевченка Тараса Григоровича")
 }
 
-fn with_record(text: Str, case: Case, form: Str) -> Name {
-  Name { text, recorded: [RecordedForm { case, form }] }
-}
-
 fn beside_record(text: Str, recorded_case: Case, form: Str, case: Case) -> Text {
-  outcomes(answers(sample, with_record(text, recorded_case, form), :surname, case))
+  outcomes(answers(sample, with_records(text, [(recorded_case, form)]), :surname, case))
 }
 
 // A record may be a variant that no number gives.
@@ -179,12 +173,8 @@ test beside_record {
 }
 
 test "a record may be a variant that the best rules disagree on" {
-  name = with_record("Олег", :locative, each("Олезі", "Олегі"))
+  name = with_records("Олег", [(:locative, each("Олезі", "Олегі"))])
   expect outcomes(answers_with(second_class, name, :genitive)) == "Олега Олега Олега"
-}
-
-fn listed(answer: Inflection) -> Text {
-  answer.forms.map(each => "{each.form} ({each.number})").join(", ")
 }
 
 // The list doesn't depend on the number that was asked for.
@@ -205,7 +195,7 @@ test "a form is listed once, with its lowest number" {
 }
 
 test "a recorded form and the nominative list only themselves" {
-  name = with_record("Шевченко", :dative, "Шевченкові")
+  name = with_records("Шевченко", [(:dative, "Шевченкові")])
   expect lists(answers(sample, name, :surname, :dative)) == ["Шевченкові (1)"]
   expect lists(answers(sample, name, :surname, :nominative)) == ["Шевченко (1)"]
 }
@@ -213,8 +203,8 @@ test "a recorded form and the nominative list only themselves" {
 test "a part in review lists no form" {
   name = each(
     Name { text: "Шевченко-Бондар" },
-    with_record("Кіт", :genitive, "Кота"),
-    with_record("Кіт", :dative, " "),
+    with_records("Кіт", [(:genitive, "Кота")]),
+    with_records("Кіт", [(:dative, " ")]),
   )
 
   expect lists(answers(sample, name, :surname, :dative)) == [""]
