@@ -1,5 +1,5 @@
 import ./verdicts { Review, Verdict }
-import ./tests/helpers { compiled, with_records }
+import ./tests/helpers { compiled, outcome, with_records }
 
 const source = """
   change soften: г>з к>ц х>с
@@ -22,14 +22,7 @@ fn inflected(name: Name, case: Case) -> Inflection {
   inflect(compiled(source), name, Role { part: :surname, gender: :masculine, case })
 }
 
-fn outcome(name: Name, case: Case) -> Text {
-  match inflected(name, case).verdict {
-    :settled(form) => form
-    :review(review) => "{review.doubt}: {review.message}"
-  }
-}
-
-fn surname(text: Str, case: Case) -> Text { outcome(Name { text }, case) }
+fn surname(text: Str, case: Case) -> Text { outcome(inflected(Name { text }, case)) }
 
 test surname {
   "Сорока", :dative            => "Сороці"
@@ -66,7 +59,7 @@ test surname {
 }
 
 fn with_datives(text: Str, forms: [Str], case: Case) -> Text {
-  outcome(with_records(text, forms.map(form => (Case.dative, form))), case)
+  outcome(inflected(with_records(text, forms.map(form => (Case.dative, form))), case))
 }
 
 test with_datives {

@@ -1,14 +1,14 @@
 // Real declensions, by the sample rules.
 
 import ./grammar { Case, Gender, Part, Role }
-import ./inflection { Name }
-import ./tests/helpers { compiled, sample }
+import ./inflection { Name, inflect }
+import ./tests/helpers { compiled, outcome, sample }
 
 // The six cases after the nominative, with "?" for one that goes to review.
 fn declined(part: Part, gender: Gender, text: Str) -> Text {
   book = compiled(sample)
   forms = Case.all[1..].map(case => {
-    verdict = inflection.inflect(book, Name { text }, Role { part, gender, case }).verdict
+    verdict = inflect(book, Name { text }, Role { part, gender, case }).verdict
     :settled(form) = verdict else return "?"
 
     // Each of these forms also leads back to its name.
@@ -56,19 +56,14 @@ test womans {
   :patronymic, "Іванівна" => "Іванівни Іванівні Іванівну Іванівною Іванівні Іванівно"
 }
 
-fn genitive_with(lines: Str, text: Str) -> Text {
-  book = compiled(sample, lines)
-  role = Role { part: :surname, gender: :masculine, case: :genitive }
-  match inflection.inflect(book, Name { text }, role).verdict {
-    :settled(form) => form
-    :review(review) => "{review.doubt}"
-  }
-}
-
 test "a name that no rule fits waits for review, unless a line gives the ending - by itself" {
-  one = "ending surname masculine -ц: mixed\n"
-  expect genitive_with(one, "Кац") == "Каца" and genitive_with(one, "Кураї") == "no_rule"
+  role = Role { part: :surname, gender: :masculine, case: :genitive }
+  names = [Name { text: "Кац" }, Name { text: "Кураї" }]
+  line = "ending surname masculine -ц: mixed"
+  one = compiled(sample, line)
+  expect names.map(name => outcome(inflect(one, name, role)))
+    == ["Каца", "no_rule: no rule fits Кураї"]
 
-  both = "{one}ending surname masculine -: fixed\n"
-  expect genitive_with(both, "Кац") == "Каца" and genitive_with(both, "Кураї") == "Кураї"
+  both = compiled(sample, "{line}\nending surname masculine -: fixed")
+  expect names.map(name => outcome(inflect(both, name, role))) == ["Каца", "Кураї"]
 }

@@ -3,7 +3,7 @@
 import ../full_name { FullInflection, FullName, VariantNumbers, inflect_full }
 import ../grammar { Case, Gender }
 import ../inflection { Name }
-import ../verdicts { Inflection }
+import ../verdicts { Verdict }
 import ./helpers { compiled, listed, sample, with_records }
 
 // An empty text is a part that the person doesn't have.
@@ -50,21 +50,20 @@ test "the surname's reason keeps its small letters" {
     and reason.form == "Лісовій"
 }
 
-fn mans(case: Case, surname: Str, given: Str) -> Text? {
-  :settled(form) = asked(named(surname, given), case).verdict else return none
-  form
+fn mans(case: Case, surname: Str, given: Str) -> Verdict {
+  asked(named(surname, given), case).verdict
 }
 
 test mans {
-  :genitive, "Нечуй-Левицький", "Іван" => "НЕЧУЯ-ЛЕВИЦЬКОГО Івана"
-  :genitive, "Кара-Мурза", ""          => "КАРА-МУРЗИ"
-  :genitive, "Швець", ""               => "ШЕВЦЯ"
-  :instrumental, "Лук'янець", "Ігор"   => "ЛУК'ЯНЦЕМ Ігорем"
-  :instrumental, "Ґалаґан", "Ігор"     => "ҐАЛАҐАНОМ Ігорем"
-  :instrumental, "ҐАЛАҐАН", "Ігор"     => "ҐАЛАҐАНОМ Ігорем"
-  :nominative, "Müller", "Hans"        => "MÜLLER Hans"
-  :nominative, "Strauß", "Johann"      => "STRAUß Johann"
-  :nominative, "де Голль", "Шарль"     => "ДЕ ГОЛЛЬ Шарль"
+  :genitive, "Нечуй-Левицький", "Іван" => :settled("НЕЧУЯ-ЛЕВИЦЬКОГО Івана")
+  :genitive, "Кара-Мурза", ""          => :settled("КАРА-МУРЗИ")
+  :genitive, "Швець", ""               => :settled("ШЕВЦЯ")
+  :instrumental, "Лук'янець", "Ігор"   => :settled("ЛУК'ЯНЦЕМ Ігорем")
+  :instrumental, "Ґалаґан", "Ігор"     => :settled("ҐАЛАҐАНОМ Ігорем")
+  :instrumental, "ҐАЛАҐАН", "Ігор"     => :settled("ҐАЛАҐАНОМ Ігорем")
+  :nominative, "Müller", "Hans"        => :settled("MÜLLER Hans")
+  :nominative, "Strauß", "Johann"      => :settled("STRAUß Johann")
+  :nominative, "де Голль", "Шарль"     => :settled("ДЕ ГОЛЛЬ Шарль")
 }
 
 test "a surname in review gets the same answer as without asking" {

@@ -4,7 +4,8 @@ import ../full_name { FullName, inflect_full }
 import ../grammar { Case, Gender, Role }
 import ../inflection { Name, inflect }
 import ../lookup { Query, base_names }
-import ./helpers { compiled, sample, with_records }
+import ../verdicts { Inflection }
+import ./helpers { compiled, outcome, sample, with_records }
 
 const exceptions = """
   exception surname feminine Канту': fixed
@@ -12,15 +13,13 @@ const exceptions = """
   exception surname feminine Лі': Лі' _ _ _ _ _
   """
 
-fn outcome(name: Name, gender: Gender, case: Case) -> Text {
-  book = compiled(sample, exceptions)
-  match inflect(book, name, Role { part: :surname, gender, case }).verdict {
-    :settled(form) => form
-    :review(review) => "{review.doubt}: {review.message}"
-  }
+fn inflected(name: Name, gender: Gender, case: Case) -> Inflection {
+  inflect(compiled(sample, exceptions), name, Role { part: :surname, gender, case })
 }
 
-fn surname(text: Str, gender: Gender, case: Case) -> Text { outcome(Name { text }, gender, case) }
+fn surname(text: Str, gender: Gender, case: Case) -> Text {
+  outcome(inflected(Name { text }, gender, case))
+}
 
 test surname {
   "'Лісова'", :feminine, :dative           => "stray_character: 'Лісова' begins or ends with an apostrophe"
@@ -46,7 +45,7 @@ test surname {
 
 test "a recorded form settles a name in quotes, exactly as it's recorded" {
   name = with_records("'Лісова'", [(:dative, "'Лісовій'")])
-  expect outcome(name, :feminine, :dative) == "'Лісовій'"
+  expect outcome(inflected(name, :feminine, :dative)) == "'Лісовій'"
 }
 
 test "each of the three apostrophes is stray at either end of any word" {
@@ -76,7 +75,7 @@ test nominative {
 test "a recorded nominative settles damaged text, exactly as it's recorded" {
   text = each("-", "Шевченк\u{6f}", "Шев\nченко ")
   name = with_records(text, [(:nominative, text)])
-  expect outcome(name, :masculine, :nominative) == text
+  expect outcome(inflected(name, :masculine, :nominative)) == text
 }
 
 test "a nominative that has lost a letter is given out by no call" {
@@ -114,7 +113,7 @@ test nominative {
 test "a recorded nominative wins, whether it or the name has lost a letter" {
   (text, form) = each(("Петренко", "Пет\u{fffd}енко"), ("Пет\u{fffd}енко", "Петренко"))
   name = with_records(text, [(:nominative, form)])
-  expect outcome(name, :masculine, :nominative) == form
+  expect outcome(inflected(name, :masculine, :nominative)) == form
 }
 
 test "a name that's damaged in another way too keeps its doubt, and the message has a code point" {

@@ -17,6 +17,14 @@ pub fn with_records(text: Str, records: [(Case, Str)]) -> Name {
   Name { text, recorded: records.map(((case, form)) => RecordedForm { case, form }) }
 }
 
+// A part's form, or the doubt and the message of its review.
+pub fn outcome(answer: Inflection) -> Text {
+  match answer.verdict {
+    :settled(form) => form
+    :review(review) => "{review.doubt}: {review.message}"
+  }
+}
+
 // A part's list of forms, each with its number.
 pub fn listed(answer: Inflection) -> Text {
   answer.forms.map(each => "{each.form} ({each.number})").join(", ")

@@ -1,35 +1,29 @@
 // What a form that's recorded for one case does to the other cases.
 
 import ../full_name { FullName, inflect_full }
-import ../grammar { Case, Gender, Part, Role }
+import ../grammar { Case, Part, Role }
 import ../inflection { Name, inflect }
 import ../lookup { Query, base_names }
-import ./helpers { compiled, sample, with_records }
+import ./helpers { compiled, outcome, sample, with_records }
 
-fn outcome(rule_file: [u8], name: Name, part: Part, gender: Gender, case: Case) -> Text {
-  book = compiled(rule_file)
-  match inflect(book, name, Role { part, gender, case }).verdict {
-    :settled(form) => form
-    :review(review) => "{review.doubt}"
-  }
-}
+fn mans(part: Part, case: Case) -> Role { Role { part, gender: :masculine, case } }
 
 fn surname(text: Str, records: [(Case, Str)], case: Case) -> Text {
-  outcome(sample, with_records(text, records), :surname, :masculine, case)
+  outcome(inflect(compiled(sample), with_records(text, records), mans(:surname, case)))
 }
 
 // A record that departs holds up the cases that have none, apart from the nominative.
 test surname {
   "Кіт", [(:genitive, "Кота")], :nominative                            => "Кіт"
   "Кіт", [(:genitive, "Кота")], :genitive                              => "Кота"
-  "Кіт", [(:genitive, "Кота")], :dative                                => "departing_record"
+  "Кіт", [(:genitive, "Кота")], :dative                                => "departing_record: the recorded genitive Кота departs from the rules for Кіт"
   "Кіт", [(:genitive, "Кота"), (:dative, "Коту")], :dative             => "Коту"
-  "Кіт", [(:genitive, "Кіта"), (:genitive, "Кота")], :dative           => "departing_record"
-  "Шевченко", [(:dative, "Шевченкеві")], :genitive                     => "departing_record"
-  "Литвин-Кравець", [(:instrumental, "Литвиним-Кравецем")], :genitive  => "departing_record"
-  "Литвин-Кравець", [(:instrumental, "Литвиним")], :genitive           => "departing_record"
-  "Литвин-Кравець", [(:instrumental, "Литвиним - Кравцем")], :genitive => "departing_record"
-  "Кара-Мурза", [(:genitive, "Кари-Мурзи")], :dative                   => "departing_record"
+  "Кіт", [(:genitive, "Кіта"), (:genitive, "Кота")], :dative           => "departing_record: the recorded genitive Кота departs from the rules for Кіт"
+  "Шевченко", [(:dative, "Шевченкеві")], :genitive                     => "departing_record: the recorded dative Шевченкеві departs from the rules for Шевченко"
+  "Литвин-Кравець", [(:instrumental, "Литвиним-Кравецем")], :genitive  => "departing_record: the recorded instrumental Литвиним-Кравецем departs from the rules for Литвин-Кравець"
+  "Литвин-Кравець", [(:instrumental, "Литвиним")], :genitive           => "departing_record: the recorded instrumental Литвиним departs from the rules for Литвин-Кравець"
+  "Литвин-Кравець", [(:instrumental, "Литвиним - Кравцем")], :genitive => "departing_record: the recorded instrumental Литвиним - Кравцем departs from the rules for Литвин-Кравець"
+  "Кара-Мурза", [(:genitive, "Кари-Мурзи")], :dative                   => "departing_record: the recorded genitive Кари-Мурзи departs from the rules for Кара-Мурза"
 }
 
 // A record that's among the rules' choices holds up nothing, and nor does a blank one.
@@ -47,16 +41,16 @@ test surname {
 
 // A name that's in doubt anyway keeps its own doubt.
 test surname {
-  "Литвин", [(:genitive, "Литвиня")], :instrumental => "disagreement"
-  "Smith", [(:nominative, "Сміт")], :dative         => "stray_character"
-  "Т", [(:nominative, "Ткач")], :dative             => "too_short"
-  "Кац", [(:nominative, "Кацман")], :dative         => "no_rule"
-  " ", [(:nominative, "Кіт")], :dative              => "blank"
+  "Литвин", [(:genitive, "Литвиня")], :instrumental => "disagreement: Литвин could be Литвином or Литвиним"
+  "Smith", [(:nominative, "Сміт")], :dative         => "stray_character: \"S\" (U+0053) in Smith isn't a Ukrainian letter"
+  "Т", [(:nominative, "Ткач")], :dative             => "too_short: \"Т\" is too short to inflect"
+  "Кац", [(:nominative, "Кацман")], :dative         => "no_rule: no rule fits Кац"
+  " ", [(:nominative, "Кіт")], :dative              => "blank: the name is blank"
 }
 
 test "the review names the first record that departs, and has the rules' reasons" {
   book = compiled(sample)
-  role = Role { part: :surname, gender: :masculine, case: :dative }
+  role = mans(:surname, :dative)
   name = with_records("Кіт", [(:vocative, "Кіте"), (:genitive, "Кота"), (:nominative, "Кот")])
   held = inflect(book, name, role)
   expect held.verdict is :review(review)
@@ -94,19 +88,22 @@ test "a lookup doesn't suggest a name in a case that its record holds up" {
 }
 
 test "a recorded nominative departs if it isn't the name itself" {
+  book = compiled(sample)
   name = with_records("Наталя", [(:nominative, "Наталія")])
-  expect outcome(sample, name, :given, :feminine, :nominative) == "Наталія"
-  expect outcome(sample, name, :given, :feminine, :genitive) == "departing_record"
+  expect outcome(inflect(book, name, Role { part: :given, gender: :feminine, case: :nominative }))
+    == "Наталія"
+  expect outcome(inflect(book, name, Role { part: :given, gender: :feminine, case: :genitive }))
+    == "departing_record: the recorded nominative Наталія departs from the rules for Наталя"
 }
 
 test "a record doesn't depart in a case that has no rule" {
-  rule_file = "exception given masculine Олег: _ _ _ _ _ Олеже"
+  book = compiled("exception given masculine Олег: _ _ _ _ _ Олеже")
   name = with_records("Олег", [(:genitive, "Олега")])
-  expect outcome(rule_file, name, :given, :masculine, :vocative) == "Олеже"
+  expect outcome(inflect(book, name, mans(:given, :vocative))) == "Олеже"
 }
 
 test "a record doesn't depart in a case where one word is too short to get a form" {
-  rule_file = concat([sample, "exception surname masculine О: _ О _ _ _ _"])
+  book = compiled(sample, "exception surname masculine О: _ О _ _ _ _")
   name = with_records("Кіт-О", [(:genitive, "Кіта-О")])
-  expect outcome(rule_file, name, :surname, :masculine, :dative) == "Кіту-О"
+  expect outcome(inflect(book, name, mans(:surname, :dative))) == "Кіту-О"
 }

@@ -1,17 +1,14 @@
 // Stem changes with many pairs, which several classes share.
 
-import ../compiler
 import ../grammar { Role }
 import ../inflection { Name, inflect }
 import ../lookup { Query, base_names }
 import ../rulebook { Rulebook }
+import ./helpers { compiled, outcome }
 
 const role = Role { part: :surname, gender: :masculine, case: :genitive }
 
-fn genitive(book: Rulebook, text: Str) -> Text? {
-  :settled(form) = inflect(book, Name { text }, role).verdict else return none
-  form
-}
+fn genitive(book: Rulebook, text: Str) -> Text { outcome(inflect(book, Name { text }, role)) }
 
 fn bases(book: Rulebook, form: Str) -> List<Text> {
   query = Query { form, part: role.part, gender: role.gender, case: role.case, max_combinations: 0 }
@@ -19,7 +16,7 @@ fn bases(book: Rulebook, form: Str) -> List<Text> {
 }
 
 test "a name gets the longest pair that fits, or none" {
-  book = compiler.compile("""
+  book = compiled("""
     change c: іт>от віт>вет
     class k -: -а+c -у+c/-ові+c -а+c -ом+c -ові+c -е+c
     ending surname masculine -т: k
@@ -85,7 +82,7 @@ test "a form's bases are exactly the names whose longest pair gives it" (
     }
   }
 
-  book = compiler.compile(source)
+  book = compiled(source)
   for form, names in names_by_form {
     expect names.all(name => genitive(book, name) == form)
     expect bases(book, form) == names.sorted()
@@ -94,7 +91,7 @@ test "a form's bases are exactly the names whose longest pair gives it" (
 
 test "a lookup undoes a pair and an ending that have any kind of apostrophe" {
   mark = each("'", "’", "\u{2bc}")
-  book = compiler.compile("""
+  book = compiled("""
     change c: б{mark}ю>в{mark}ят
     class k -: -{mark}я+c - - - - -
     ending surname masculine -ю: k

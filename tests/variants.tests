@@ -4,7 +4,7 @@ import ../full_name { FullInflection, FullName, VariantNumbers, inflect_full }
 import ../grammar { Case, Part, Role, VariantNumber }
 import ../inflection { Name, inflect }
 import ../verdicts { Inflection }
-import ./helpers { compiled, listed, sample, with_records }
+import ./helpers { compiled, listed, outcome, sample, with_records }
 
 const one_class = """
   change soften: г>з
@@ -25,21 +25,12 @@ fn answers(rule_file: [u8], name: Name, part: Part, case: Case) -> List<Inflecti
   [1, 2, 3].map(number => inflect(book, name, Role { part, gender: :masculine, case }, number))
 }
 
-fn outcomes(found: [Inflection]) -> Text {
-  found
-    .map(answer => match answer.verdict {
-      :settled(form) => form
-      :review(review) => "{review.doubt}"
-    })
-    .join(" ")
-}
-
 fn answers_with(lines: Str, name: Name, case: Case) -> List<Inflection> {
   answers("{one_class}\n{lines}", name, :given, case)
 }
 
 fn given_with(lines: Str, text: Str, case: Case) -> Text {
-  outcomes(answers_with(lines, Name { text }, case))
+  answers_with(lines, Name { text }, case).map(outcome).join(" ")
 }
 
 test given_with {
@@ -49,8 +40,13 @@ test given_with {
   exception, "Олег", :locative      => "Олегові Олегові Олегові"
   exception, "Олег", :vocative      => "Олеже Олегу Олеже"
   exception, "Олег-Грег", :locative => "Олегові-Грегові Олегові-Грегу Олегові-Грезі"
-  second_class, "Олег", :dative     => "disagreement disagreement disagreement"
   second_class, "Олег", :locative   => "Олегові Олегу Олегові"
+}
+
+test "rules that have the same variants in another order disagree, whatever the number" {
+  for answer in answers_with(second_class, Name { text: "Олег" }, :dative) {
+    expect outcome(answer) == "disagreement: Олег could be Олегові or Олегу"
+  }
 }
 
 test "an exception for a whole hyphenated name has variants of the whole" {
@@ -68,7 +64,7 @@ test "a variant that the rules share doesn't settle a word whose usual form they
 
 test "a recorded form ignores the number" {
   name = with_records("Олег", [(:locative, "Олегу")])
-  expect outcomes(answers_with("", name, :locative)) == "Олегу Олегу Олегу"
+  expect answers_with("", name, :locative).map(outcome).join(" ") == "Олегу Олегу Олегу"
 }
 
 fn locative_reasons(lines: Str, number: Int) -> List<Text> {
@@ -93,7 +89,7 @@ test "the reasons show the variant that was really used" {
 }
 
 fn datives(part: Part, text: Str) -> Text {
-  outcomes(answers(sample, Name { text }, part, :dative))
+  answers(sample, Name { text }, part, :dative).map(outcome).join(" ")
 }
 
 test datives {
@@ -159,7 +155,9 @@ test "each part of a full name has its own number" {
 }
 
 fn beside_record(text: Str, recorded_case: Case, form: Str, case: Case) -> Text {
-  outcomes(answers(sample, with_records(text, [(recorded_case, form)]), :surname, case))
+  answers(sample, with_records(text, [(recorded_case, form)]), :surname, case)
+    .map(outcome)
+    .join(" ")
 }
 
 // A record may be a variant that no number gives.
@@ -169,12 +167,18 @@ test beside_record {
   "Литвин", :dative, "Литвинові", :genitive                   => "Литвина Литвина Литвина"
   "Швець", :dative, "ШЕВЦЕВІ", :genitive                      => "Шевця Шевця Шевця"
   "Кравець-Шевченко", :dative, "Кравцеві-Шевченку", :genitive => "Кравця-Шевченка Кравця-Шевченка Кравця-Шевченка"
-  "Кіт", :genitive, "Кота", :dative                           => "departing_record departing_record departing_record"
+}
+
+test "a record that's none of the variants departs, whatever the number" {
+  for answer in answers(sample, with_records("Кіт", [(:genitive, "Кота")]), :surname, :dative) {
+    expect outcome(answer)
+      == "departing_record: the recorded genitive Кота departs from the rules for Кіт"
+  }
 }
 
 test "a record may be a variant that the best rules disagree on" {
   name = with_records("Олег", [(:locative, each("Олезі", "Олегі"))])
-  expect outcomes(answers_with(second_class, name, :genitive)) == "Олега Олега Олега"
+  expect answers_with(second_class, name, :genitive).map(outcome).join(" ") == "Олега Олега Олега"
 }
 
 // The list doesn't depend on the number that was asked for.
