@@ -1,5 +1,5 @@
 import ./verdicts { Review, Verdict }
-import ./tests/helpers { compiled, outcome, with_records }
+import ./tests/helpers { compiled, outcome, sample, with_records }
 
 const source = """
   change soften: г>з к>ц х>с
@@ -144,4 +144,14 @@ test "any apostrophe in a rule matches any in a name, which keeps its own, and a
   expect genitive_by(rule_file, "Любов") == :settled("Любов{theirs}ї")
   expect genitive_by(rule_file, "Єва") == :settled("Єв{theirs}ї")
   expect genitive_by(rule_file, "Руф") == :settled("Руф{theirs}ї")
+}
+
+test "two rules that add different apostrophes disagree" {
+  book = compiled(sample, "exception given feminine Любов: _ _ _ Любов'ю _ _")
+  name = Name { text: "Любов" }
+  role = Role { part: :given, gender: :feminine, case: :instrumental }
+  held = inflect(book, name, role)
+  expect outcome(held) == "disagreement: Любов could be Любов’ю or Любов'ю"
+  expect held.reasons.map(reason => reason.form) == ["Любов’ю", "Любов'ю"]
+  expect outcome(inflect(book, name, Role { ..role, case: :genitive })) == "Любові"
 }

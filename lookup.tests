@@ -149,6 +149,11 @@ test beside {
   [("Кіт", :genitive, "Кота"), ("Кіто", :genitive, "Кіта")], "КІТА", :genitive => "КІТО"
 }
 
+test "a name on file is like another one letter at a time, so ß isn't like SS" {
+  expect beside([("Strauß", :nominative, "Штраус")], "STRAUß", :nominative) == ""
+  expect beside([("Strauß", :nominative, "Штраус")], "STRAUSS", :nominative) == "STRAUSS"
+}
+
 test "too many combinations are refused, and not cut short" {
   query = mans_surname("Петренка-Гнатюка", :genitive)
   expect search(Query { ..query, max_combinations: 4 }).size == 4

@@ -1,8 +1,9 @@
-// Real declensions, by the sample rules.
+// Real declensions, from compiling the rules to looking a form up again.
 
 import ./grammar { Case, Gender, Part, Role }
 import ./inflection { Name, inflect }
-import ./tests/helpers { compiled, outcome, sample }
+import ./lookup { Query, base_names }
+import ./tests/helpers { compiled, outcome, sample, with_records }
 
 // The six cases after the nominative, with "?" for one that goes to review.
 fn declined(part: Part, gender: Gender, text: Str) -> Text {
@@ -12,8 +13,8 @@ fn declined(part: Part, gender: Gender, text: Str) -> Text {
     :settled(form) = verdict else return "?"
 
     // Each of these forms also leads back to its name.
-    query = lookup.Query { form, part, gender, case, max_combinations: 100 }
-    if not lookup.base_names(book, query).any(base => base.name.text == text) { return "lost" }
+    query = Query { form, part, gender, case, max_combinations: 100 }
+    if not base_names(book, query).any(base => base.name.text == text) { return "lost" }
     form
   })
 
@@ -66,4 +67,23 @@ test "a name that no rule fits waits for review, unless a line gives the ending 
 
   both = compiled(sample, "{line}\nending surname masculine -: fixed")
   expect names.map(name => outcome(inflect(both, name, role))) == ["Каца", "Кураї"]
+}
+
+test "an empty rule file gives only the nominative and recorded forms" {
+  book = compiler.compile("")
+  name = with_records("Кіт", [(:genitive, "Кота")])
+  role = Role { part: :surname, gender: :masculine, case: :nominative }
+  expect outcome(inflect(book, Name { text: "Кіт" }, role)) == "Кіт"
+  expect outcome(inflect(book, name, Role { ..role, case: :dative })) == "no_rule: no rule fits Кіт"
+
+  query = Query {
+    form: "Кота",
+    part: :surname,
+    gender: :masculine,
+    case: :genitive,
+    max_combinations: 1,
+  }
+
+  expect base_names(book, Query { ..query, on_file: [name] }).map(base => base.name) == [name]
+  expect base_names(book, query).is_empty()
 }

@@ -66,6 +66,11 @@ test mans {
   :nominative, "де Голль", "Шарль"     => :settled("ДЕ ГОЛЛЬ Шарль")
 }
 
+test "capitals take no account of language, and aren't put in NFC again" {
+  expect mans(:nominative, "Şahin", "") == :settled("ŞAHIN")
+  expect mans(:nominative, "Şahi\u{307}n", "") == :settled("ŞAHI\u{307}N")
+}
+
 test "a surname in review gets the same answer as without asking" {
   name = named("Литвин", "Ігор")
   expect asked(name, :instrumental) == unasked(name, :instrumental)

@@ -72,6 +72,13 @@ test nominative {
   "李"              => "李"
 }
 
+test "U+2010 may be in a nominative, but is no hyphen to the rules" {
+  text = "Нечуй\u{2010}Левицький"
+  expect nominative(text) == text
+  expect surname(text, :masculine, :genitive)
+    == "stray_character: \"\u{2010}\" (U+2010) in {text} isn't a Ukrainian letter"
+}
+
 test "a recorded nominative settles damaged text, exactly as it's recorded" {
   text = each("-", "Шевченк\u{6f}", "Шев\nченко ")
   name = with_records(text, [(:nominative, text)])

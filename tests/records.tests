@@ -107,3 +107,17 @@ test "a record doesn't depart in a case where one word is too short to get a for
   name = with_records("Кіт-О", [(:genitive, "Кіта-О")])
   expect outcome(inflect(book, name, mans(:surname, :dative))) == "Кіту-О"
 }
+
+test "a record is compared whole or word by word, as the name is inflected in its case" {
+  book = compiled(sample, "exception surname masculine Тер-Ованес: Тер-Ованеса _ _ _ _ _")
+  (genitive, dative) = (mans(:surname, :genitive), mans(:surname, :dative))
+  expect outcome(inflect(book, Name { text: "Тер-Ованес" }, genitive)) == "Тер-Ованеса"
+  expect outcome(inflect(book, Name { text: "Тер-Ованес" }, dative)) == "Теру-Ованесу"
+
+  agreeing = with_records("Тер-Ованес", [(:dative, "Теру-Ованесові")])
+  expect outcome(inflect(book, agreeing, genitive)) == "Тер-Ованеса"
+
+  departing = with_records("Тер-Ованес", [(:genitive, "Тера-Ованеса")])
+  expect outcome(inflect(book, departing, dative))
+    == "departing_record: the recorded genitive Тера-Ованеса departs from the rules for Тер-Ованес"
+}

@@ -1,6 +1,6 @@
 // Stem changes with many pairs, which several classes share.
 
-import ../grammar { Role }
+import ../grammar { Case, Role }
 import ../inflection { Name, inflect }
 import ../lookup { Query, base_names }
 import ../rulebook { Rulebook }
@@ -10,8 +10,8 @@ const role = Role { part: :surname, gender: :masculine, case: :genitive }
 
 fn genitive(book: Rulebook, text: Str) -> Text { outcome(inflect(book, Name { text }, role)) }
 
-fn bases(book: Rulebook, form: Str) -> List<Text> {
-  query = Query { form, part: role.part, gender: role.gender, case: role.case, max_combinations: 0 }
+fn bases(book: Rulebook, form: Str, case: Case = :genitive) -> List<Text> {
+  query = Query { form, part: role.part, gender: role.gender, case, max_combinations: 0 }
   base_names(book, query).map(base => base.name.text)
 }
 
@@ -26,6 +26,22 @@ test "a name gets the longest pair that fits, or none" {
   expect genitive(book, "Цвіт") == "Цвета"
   expect genitive(book, "Брат") == "Брата"
   expect bases(book, "Цвета") == ["Цвет", "Цвіт"]
+}
+
+test "a lookup only undoes a stem change for the names whose class has it" {
+  book = compiled("""
+    change c: к>ц
+    change d: т>ц
+    class plain -а: -и -і -у -ою -і -о
+    class soft -а: -и -і+c -у -ою -і+c -о
+    ending surname masculine -а: plain
+    ending surname masculine -ока: soft
+    """)
+
+  expect bases(book, "Сороці", :dative) == ["Сорока", "Сороца"]
+  expect bases(book, "Сорокі", :dative).is_empty()
+  expect bases(book, "Щукі", :dative) == ["Щука"]
+  expect bases(book, "Щуці", :dative) == ["Щуца"]
 }
 
 // With only two letters, pairs overlap, and changes have pairs and results in common.

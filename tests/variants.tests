@@ -129,6 +129,16 @@ test "a review names the usual forms, whatever the number" {
   }
 }
 
+test "a settled word's reason follows the number, even if its part goes to review" {
+  disputed = answers(sample, Name { text: "Кравець-Бондар" }, :surname, :dative)[1]
+  expect outcome(disputed) == "disagreement: Бондар could be Бондару or Бондарю"
+  expect disputed.reasons.map(reason => reason.form) == ["Кравцеві", "Бондару", "Бондарю"]
+
+  held = answers(sample, with_records("Кіт", [(:genitive, "Кота")]), :surname, :dative)[1]
+  expect held.verdict is :review(review) and review.doubt == :departing_record
+  expect held.reasons.map(reason => reason.form) == ["Кітові"]
+}
+
 fn shevchenko(case: Case, numbers: VariantNumbers = VariantNumbers {}) -> FullInflection {
   book = compiled(sample)
   name = FullName {
