@@ -5,13 +5,6 @@ import (
 	"unicode"
 )
 
-// This goes by Go's tables, so that it shares no mistake with the library's.
-func isSpaceOrInvisible(each rune) bool {
-	const brailleBlank = '\u2800'
-	return each == brailleBlank || unicode.In(each, unicode.Z, unicode.Cc, unicode.Cf,
-		unicode.Variation_Selector, unicode.Other_Default_Ignorable_Code_Point)
-}
-
 // A character is blank exactly if it's invisible or only formats other text.
 func TestWhichCharactersAreBlank(t *testing.T) {
 	rules := sample(t)

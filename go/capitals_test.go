@@ -6,8 +6,6 @@ import (
 	"unicode"
 )
 
-var capitals = Options{SurnameInCapitals: true}
-
 func TestTheSurnameIsInCapitalsOnlyIfAsked(t *testing.T) {
 	rules := sample(t)
 	for options, want := range map[Options]string{

@@ -4,40 +4,12 @@ import (
 	"errors"
 	"fmt"
 	"math"
-	"os"
-	"reflect"
 	"slices"
 	"strings"
 	"sync"
 	"testing"
 	"time"
 )
-
-func sample(t testing.TB) *Rules {
-	source, err := os.ReadFile("../rules/sample.rules")
-	if err != nil {
-		t.Fatal(err)
-	}
-	return compiled(t, string(source))
-}
-
-func compiled(t testing.TB, source string) *Rules {
-	rules, err := Compile([]byte(source))
-	if err != nil {
-		t.Fatal(err)
-	}
-	t.Cleanup(rules.Close)
-	return rules
-}
-
-func expect[T any](t *testing.T, got, want T) {
-	t.Helper()
-	if !reflect.DeepEqual(got, want) {
-		t.Errorf("got %+v, want %+v", got, want)
-	}
-}
-
-var petrenko = FullName{Name{Text: "Петренко"}, Name{Text: "Андрій"}, Name{Text: "Ілліч"}}
 
 func TestEveryCase(t *testing.T) {
 	rules := sample(t)

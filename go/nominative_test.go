@@ -1,34 +1,10 @@
 package namecase
 
 import (
-	"regexp"
 	"strings"
 	"testing"
 	"unicode"
 )
-
-// These go by Go's tables, so that they share no mistake with the library's.
-var separator = regexp.MustCompile(`[-\p{Zs}]`)
-
-func hasLetter(text string, among *unicode.RangeTable) bool {
-	return strings.ContainsFunc(text, func(each rune) bool {
-		return unicode.IsLetter(each) && each != '\u02bc' && unicode.Is(among, each)
-	})
-}
-
-func isLostOrInvisible(each rune) bool {
-	return each == unicode.ReplacementChar || (isSpaceOrInvisible(each) && !unicode.Is(unicode.Zs, each))
-}
-
-func isDamaged(text string) bool {
-	text = strings.TrimSpace(text)
-	for _, word := range separator.Split(text, -1) {
-		if hasLetter(word, unicode.Latin) && hasLetter(word, unicode.Cyrillic) {
-			return true
-		}
-	}
-	return strings.ContainsFunc(text, isLostOrInvisible) || !hasLetter(text, unicode.L)
-}
 
 func expectReviewIfDamaged(t *testing.T, rules *Rules, text string) {
 	got, err := rules.Inflect(Name{Text: text}, Patronymic, Masculine, Nominative)

@@ -6,8 +6,6 @@ import (
 	"testing"
 )
 
-var shevchenko = FullName{Name{Text: "Шевченко"}, Name{Text: "Тарас"}, Name{Text: "Григорович"}}
-
 func TestEachPartHasItsOwnNumber(t *testing.T) {
 	rules := sample(t)
 	for variants, want := range map[Variants]string{

@@ -1,3 +1,6 @@
+// These tests measure how much memory the library takes. They're here because a peak can only be
+// read for a whole process, and the command is a small one.
+
 package main
 
 import (

@@ -1,35 +1,17 @@
+// These tests call the library while Go's garbage collector runs. How much memory the library takes
+// is tested in cmd/decline/memory_test.go, since that needs a process of its own.
+
 package namecase
 
 import (
 	"runtime"
 	"strings"
-	"sync"
 	"testing"
 	"time"
 	"unsafe"
 
 	"namecase/internal/litter"
 )
-
-// whileCollecting repeats work in several goroutines, with the garbage collector always running.
-// The collector ends the whole process if it finds a bad pointer, so that's how these tests fail.
-func whileCollecting(t *testing.T, length time.Duration, work func(round int)) {
-	end := time.Now().Add(length)
-	var done sync.WaitGroup
-	for range 8 {
-		done.Add(1)
-		go func() {
-			defer done.Done()
-			for round := 0; time.Now().Before(end) && !t.Failed(); round++ {
-				work(round)
-			}
-		}()
-	}
-	for time.Now().Before(end) {
-		runtime.GC()
-	}
-	done.Wait()
-}
 
 func TestBusyServerAndNoPatronymic(t *testing.T) {
 	rules := sample(t)
