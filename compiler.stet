@@ -2,6 +2,7 @@
 // that was skipped would let a worse one settle names.
 
 import unicode
+import ./flaws
 import ./grammar { Case, Gender, Part, Role, max_variants }
 import ./rule_format {
   file_asks_for, gives_case, has_own_line, has_pattern, is_listed, is_one_line, line_asks_for,
@@ -106,7 +107,7 @@ fn Compiler.read_line(edit self, text: Str) {
 
   // Otherwise a comment would hide what the linguist's editor shows as the next line.
   if inner_break(text.char_list()) is some(found) {
-    fail @error("lines have to end with LF or CR LF, and not {spelling.describe(found)}")
+    fail @error("lines have to end with LF or CR LF, and not {flaws.describe(found)}")
   }
 
   (statement, _) = text.cut('#')
@@ -380,7 +381,7 @@ fn Compiler.letters(self, text: Str) -> List<Char> {
 // Reads a name or one of its forms, in lower case.
 fn Compiler.whole_name(self, text: Str) -> List<Char> {
   name = @ukrainian(text)
-  if spelling.words_of(name).any(word => not word.any(each => spelling.is_letter(each))) {
+  if spelling.words_of(name).any(word => not word.any(each => spelling.is_ukrainian_letter(each))) {
     fail @error("each word of {text} needs a letter")
   }
 
@@ -389,8 +390,8 @@ fn Compiler.whole_name(self, text: Str) -> List<Char> {
 
 fn Compiler.ukrainian(self, text: Str) -> List<Char> {
   letters = text.char_list()
-  if spelling.stray_character(letters) is some(stray) {
-    fail @error("{spelling.describe(stray)} in {text} isn't a Ukrainian letter")
+  if flaws.stray_character(letters) is some(stray) {
+    fail @error("{flaws.describe(stray)} in {text} isn't a Ukrainian letter")
   }
 
   spelling.lower(letters)

@@ -2,6 +2,7 @@
 
 part proofs/inflection
 
+import ./flaws
 import ./grammar { Case, Role, VariantNumber, max_variants }
 import ./rulebook { Rulebook }
 import ./rules { Rule, RuleSet, Variant }
@@ -23,12 +24,14 @@ export fn inflect(book: Rulebook, name: Name, role: Role, number: VariantNumber 
 
   // A blank one is never given out, since it would drop a part from a full name.
   claim every own in name.recorded {
-    if own.case == role.case and is_blank(own.form) { result.verdict is :review(_) }
+    if own.case == role.case and flaws.is_blank(own.form) { result.verdict is :review(_) }
   }
 
   // Nothing holds one up, unless it's blank or another contradicts it.
   claim every own in name.recorded {
-    if own.case == role.case and not is_blank(own.form) and is_undisputed(own, name.recorded) {
+    if own.case == role.case
+        and not flaws.is_blank(own.form)
+        and is_undisputed(own, name.recorded) {
       result.verdict == :settled(own.form)
     }
   }
@@ -36,7 +39,7 @@ export fn inflect(book: Rulebook, name: Name, role: Role, number: VariantNumber 
   // With no recorded form, the rules for this part, gender and case decide. But they settle nothing
   // if a record for another case shows that they get the name wrong.
   claim if role.case != :nominative
-      and not is_blank(name.text)
+      and not flaws.is_blank(name.text)
       and every own in name.recorded { own.case != role.case } {
     ruled = by_rules(book.rules_for(role), spelling.tidy(name.text), number)
     if ruled.verdict is :settled(_)
@@ -52,10 +55,10 @@ export fn inflect(book: Rulebook, name: Name, role: Role, number: VariantNumber 
   // In the nominative it's the name itself unless that's damaged, and a blank name has no form in
   // any case.
   claim if every own in name.recorded { own.case != role.case } {
-    if is_blank(name.text) {
+    if flaws.is_blank(name.text) {
       result.verdict is :review(_)
     } else if role.case == :nominative {
-      if spelling.damage(spelling.tidy(name.text)) is none {
+      if flaws.damage(spelling.tidy(name.text)) is none {
         result.verdict == :settled(spelling.text_of(spelling.tidy(name.text)))
       } else {
         result.verdict is :review(review) and review.doubt == :stray_character
@@ -68,7 +71,7 @@ export fn inflect(book: Rulebook, name: Name, role: Role, number: VariantNumber 
       and result.verdict is :settled(form)
       and every own in name.recorded { own.case != role.case } {
     every each in form.char_list() {
-      each != '\u{fffd}' and (each.is_space() or not spelling.is_blank(each))
+      each != '\u{fffd}' and (each.is_space() or not flaws.is_space_or_invisible(each))
     }
   }
 
@@ -76,7 +79,7 @@ export fn inflect(book: Rulebook, name: Name, role: Role, number: VariantNumber 
 
   recorded = name.recorded.filter(own => own.case == role.case)
   if not recorded.is_empty() { return with_only_form(by_record(name.text, recorded)) }
-  if is_blank(name.text) { return Inflection.in_doubt(:blank, "the name is blank") }
+  if flaws.is_blank(name.text) { return Inflection.in_doubt(:blank, "the name is blank") }
 
   letters = spelling.tidy(name.text)
   if role.case == :nominative { return with_only_form(as_nominative(letters)) }
@@ -218,17 +221,8 @@ spec fn is_undisputed(own: RecordedForm, recorded: [RecordedForm]) -> Bool {
   every other in recorded { other.case != own.case or other.form == own.form }
 }
 
-// A zero-width space or a NUL looks as empty as a space does, and would leave a gap in a document.
-fn is_blank(text: Str) -> Bool {
-  for each in text.chars {
-    if not spelling.is_blank(each) { return false }
-  }
-
-  true
-}
-
 fn by_record(name: Str, recorded: [RecordedForm]) -> Inflection {
-  if recorded.any(own => is_blank(own.form)) {
+  if recorded.any(own => flaws.is_blank(own.form)) {
     return Inflection.in_doubt(:blank, "the recorded form of {name} is blank")
   }
 
@@ -241,7 +235,7 @@ fn by_record(name: Str, recorded: [RecordedForm]) -> Inflection {
 // Whether the rules offer `name` some form in the record's case, and the record is none of them.
 // `role` gives the part and the gender.
 fn departs(own: RecordedForm, name: Str, book: Rulebook, role: Role) -> Bool {
-  if is_blank(own.form) { return false }
+  if flaws.is_blank(own.form) { return false }
   form = spelling.likeness(own.form)
   if own.case == :nominative { return form != spelling.likeness(name) }
 
@@ -271,7 +265,7 @@ fn offers(rules: RuleSet, word: [Char]) -> List<List<Char>> {
 }
 
 fn as_nominative(letters: [Char]) -> Inflection {
-  if spelling.damage(letters) is some(message) {
+  if flaws.damage(letters) is some(message) {
     return Inflection.in_doubt(:stray_character, message)
   }
 
@@ -282,7 +276,7 @@ fn as_nominative(letters: [Char]) -> Inflection {
 }
 
 fn by_rules(rules: RuleSet, name: [Char], number: VariantNumber) -> Inflection {
-  claim if spelling.stray_character(name) is not none {
+  claim if flaws.stray_character(name) is not none {
     result.verdict is :review(_)
   } else if not name.has('-') or rules.has_exception(spelling.key_of(name)) {
     result == by_best_rules(rules, name, number)
@@ -295,12 +289,12 @@ fn by_rules(rules: RuleSet, name: [Char], number: VariantNumber) -> Inflection {
   // No ending is trusted in a word that may be in quotes.
   claim if result.verdict is :settled(_) and not rules.has_exception(spelling.key_of(name)) {
     every word in spelling.words_of(name) {
-      if spelling.has_outer_apostrophe(word) { rules.has_exception(spelling.key_of(word)) }
+      if flaws.has_outer_apostrophe(word) { rules.has_exception(spelling.key_of(word)) }
     }
   }
 
-  if spelling.stray_character(name) is some(stray) {
-    message = "{spelling.describe(stray)} in {spelling.text_of(name)} isn't a Ukrainian letter"
+  if flaws.stray_character(name) is some(stray) {
+    message = "{flaws.describe(stray)} in {spelling.text_of(name)} isn't a Ukrainian letter"
     return Inflection.in_doubt(:stray_character, message)
   }
 
@@ -428,13 +422,13 @@ fn agree_on(best: [Rule], number: VariantNumber, word: [Char]) -> Bool {
 // an exception can say what becomes of those.
 fn is_too_short(key: [Char], best: [Rule]) -> Bool {
   if best.any(rule => rule.kind == :exception) { return false }
-  key.count(each => spelling.is_letter(each)) < 2 or best.any(rule => rule.removed == key)
+  key.count(each => spelling.is_ukrainian_letter(each)) < 2 or best.any(rule => rule.removed == key)
 }
 
 // An apostrophe at either end of a word is most likely a quotation mark, and would make the word
 // miss its exception or its ending. Only an exception can say that it's part of the name.
 fn has_stray_apostrophe(word: [Char], best: [Rule]) -> Bool {
-  spelling.has_outer_apostrophe(word) and not best.any(rule => rule.kind == :exception)
+  flaws.has_outer_apostrophe(word) and not best.any(rule => rule.kind == :exception)
 }
 
 fn form_by(rule: Rule, variant: Variant, word: [Char]) -> Text {

@@ -1,13 +1,10 @@
-// How a name is written. Rules work on a name's key, which ignores capitals and the kind of
-// apostrophe, and their answer is then written the way that the name was.
+// How a name is written: its letters, words and capitals. Rules work on a name's key, which ignores
+// capitals and the kind of apostrophe, and their answer is then written the way that the name was.
 
 import unicode
 
 const alphabet = "абвгґдеєжзиіїйклмнопрстуфхцчшщьюя".char_list()
 const apostrophe: Char = '’'
-
-// A decoder leaves this in place of what it couldn't read.
-const replacement_character: Char = '\u{fffd}'
 
 // Drops the spaces around a name, and joins a й or an ї that was typed as a letter and a mark.
 pub fn tidy(text: Str) -> List<Char> { unicode.nfc(unicode.trim(text)).char_list() }
@@ -34,15 +31,13 @@ pub fn key_of(letters: [Char]) -> List<Char> {
 // The same for a proof's lists, which can be longer than the code's.
 pub spec fn folded(letters: [Char]) -> [Char] { letters.map(letter => fold(letter)) }
 
+pub fn is_ukrainian_letter(character: Char) -> Bool { alphabet.has(fold(character)) }
+
 // All three apostrophes are in everyday use.
-fn is_apostrophe(character: Char) -> Bool { character is '\'' | '’' | '\u{2bc}' }
+pub fn is_apostrophe(character: Char) -> Bool { character is '\'' | '’' | '\u{2bc}' }
 
 fn fold(letter: Char) -> Char {
   if is_apostrophe(letter) { apostrophe } else { unicode.lower_char(letter) }
-}
-
-pub fn has_outer_apostrophe(word: [Char]) -> Bool {
-  not word.is_empty() and (is_apostrophe(word[0]) or is_apostrophe(word[word.size - 1]))
 }
 
 // Two texts are alike if this is the same for both. It leaves out the spaces around them, their
@@ -50,75 +45,6 @@ pub fn has_outer_apostrophe(word: [Char]) -> Bool {
 // capital, which two small letters may share, as σ and ς do.
 pub fn likeness(text: Str) -> List<Char> {
   tidy(text).map(letter => fold(unicode.upper_char(letter)))
-}
-
-pub fn is_letter(character: Char) -> Bool { alphabet.has(fold(character)) }
-
-// Returns the first character that isn't a Ukrainian letter, an apostrophe or a hyphen. A Latin
-// "o" looks like a Cyrillic one, but would make a name miss its exception or its ending.
-pub fn stray_character(name: [Char]) -> Char? {
-  claim (result is none) == every each in name { may_be_in_a_name(each) }
-  claim if result is some(stray) { name.has(stray) and not may_be_in_a_name(stray) }
-
-  at = try name.find_where(each => not is_letter(each) and fold(each) != apostrophe and each != '-')
-  name[at]
-}
-
-spec fn may_be_in_a_name(character: Char) -> Bool {
-  is_letter(character) or fold(character) == apostrophe or character == '-'
-}
-
-// Says what's wrong with a name that no script would write that way.
-pub fn damage(name: [Char]) -> Text? {
-  if name.first_where(each => is_control_or_format(each)) is some(stray) {
-    return "{describe(stray)} in {text_of(name)} is a control or formatting character"
-  }
-
-  if name.first_where(each => each == replacement_character) is some(stray) {
-    return "{describe(stray)} in {text_of(name)} stands for a character that was lost"
-  }
-
-  if name.first_where(each => is_blank(each) and not each.is_space()) is some(stray) {
-    return "{describe(stray)} in {text_of(name)} is an invisible character"
-  }
-
-  if not name.any(each => is_any_letter(each)) { return "\"{text_of(name)}\" has no letter" }
-  for word in name.split_where(each => each == '-' or each.is_space()) {
-    if has_letter_of(word, :latin) and has_letter_of(word, :cyrillic) {
-      return "{text_of(word)} has both Latin and Cyrillic letters"
-    }
-  }
-
-  none
-}
-
-// A space, or any other character that can't be seen.
-pub fn is_blank(character: Char) -> Bool {
-  braille_blank: Char = '\u{2800}'
-  character.is_space()
-    or character == braille_blank
-    or unicode.is_default_ignorable(character)
-    or is_control_or_format(character)
-}
-
-// This includes every line break.
-fn is_control_or_format(character: Char) -> Bool {
-  unicode.category(character) is :control | :format | :line_separator | :paragraph_separator
-}
-
-// Unicode counts one of the apostrophes as a letter.
-fn is_any_letter(character: Char) -> Bool {
-  unicode.is_letter(character) and not is_apostrophe(character)
-}
-
-fn has_letter_of(word: [Char], script: unicode.Script) -> Bool {
-  word.any(each => unicode.script(each) == script and is_any_letter(each))
-}
-
-// Shows a character along with its code, since it may be invisible or look like another.
-pub fn describe(character: Char) -> Text {
-  code = "U+{Int(character).hex(4).upper_ascii()}"
-  if unicode.is_printable(character) { "\"{character}\" ({code})" } else { code }
 }
 
 // Splits a name at its hyphens. An empty word is kept.

@@ -134,12 +134,26 @@ type FullInflection struct {
 type Doubt string
 
 const (
-	Disagreement    Doubt = "disagreement"     // Equally good rules, or recorded forms, differ.
-	NoRule          Doubt = "no_rule"          // No exception or ending fits.
-	StrayCharacter  Doubt = "stray_character"  // Such as a Latin letter, a dot or a space.
-	TooShort        Doubt = "too_short"        // A word is one letter, or is all ending.
-	Blank           Doubt = "blank"            // The name or its recorded form is empty.
-	DepartingRecord Doubt = "departing_record" // Another case's recorded form isn't one that the rules give.
+	// Equally good rules, or recorded forms, differ.
+	Disagreement Doubt = "disagreement"
+
+	// No exception or ending fits.
+	NoRule Doubt = "no_rule"
+
+	// In the nominative, the name is damaged: it has an invisible character, U+FFFD, no letter, or a
+	// word that mixes Latin and Cyrillic. In another case, it has something besides Ukrainian letters,
+	// apostrophes and hyphens, or a word begins or ends with an apostrophe.
+	StrayCharacter Doubt = "stray_character"
+
+	// A word has fewer than two letters, or is all ending.
+	TooShort Doubt = "too_short"
+
+	// The name or its recorded form has nothing but spaces and invisible characters, or a full name
+	// has no parts.
+	Blank Doubt = "blank"
+
+	// Another case's recorded form isn't one that the rules give.
+	DepartingRecord Doubt = "departing_record"
 )
 
 // A Review is the error for a name that the library can't settle.
