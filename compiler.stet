@@ -5,7 +5,7 @@ import unicode
 import ./flaws
 import ./grammar { Case, Gender, Part, Role, max_variants }
 import ./rule_format {
-  file_asks_for, gives_case, has_own_line, has_pattern, is_listed, is_one_line, line_asks_for,
+  file_asks_for, gives_case, has_any_pattern, has_own_line, has_pattern, is_one_line, line_asks_for,
   lists_one_pattern,
 }
 import ./rulebook { Rulebook, RuleId }
@@ -210,12 +210,14 @@ fn Compiler.split_variants(self, cell: Str) -> List<Str> {
 fn Compiler.add_endings(edit self, scope: Scope, endings: [Str], body: [Str]) {
   claim if succeeds {
     @book.gained(old @book, id => {
-      @is_in(id, :ending, scope) and is_listed(id, endings) and gives_case(body, id.role.case)
+      @is_in(id, :ending, scope) and has_any_pattern(id, endings) and gives_case(body, id.role.case)
     })
   }
 
   claim if succeeds and endings.size > 1 {
-    every id: RuleId { not (id.matches_every_word() and is_listed(id, endings)) }
+    every id: RuleId {
+      not (id.matches_every_word() and has_any_pattern(id, endings))
+    }
   }
 
   // Among others it's most likely a slip, which would settle every name that no rule fits.
@@ -233,7 +235,9 @@ fn Compiler.add_endings(edit self, scope: Scope, endings: [Str], body: [Str]) {
 fn Compiler.add_exceptions(edit self, scope: Scope, names: [Str], body: [Str]) {
   claim if succeeds {
     @book.gained(old @book, id => {
-      @is_in(id, :exception, scope) and is_listed(id, names) and gives_case(body, id.role.case)
+      @is_in(id, :exception, scope)
+        and has_any_pattern(id, names)
+        and gives_case(body, id.role.case)
     })
   }
 

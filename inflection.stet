@@ -126,14 +126,14 @@ pub proof fn forms_are_listed(
 ) {
   claim if inflect(book, name, role, asked) returns listing
       and inflect(book, name, role, number) returns answer {
-    is_listed(listing.forms, number, answer.verdict)
+    lists_answer(listing.forms, number, answer.verdict)
   }
 
   review_ignores_number(book, name, role, asked, number)
   review_ignores_number(book, name, role, number, asked)
 }
 
-pub spec fn is_listed(forms: [NumberedForm], number: Int, verdict: Verdict) -> Bool {
+pub spec fn lists_answer(forms: [NumberedForm], number: Int, verdict: Verdict) -> Bool {
   :settled(form) = verdict else return forms.size == 0
   (any listed in forms { listed.form == form and listed.number <= number })
     and every listed in forms { listed.number != number or listed.form == form }
@@ -166,7 +166,7 @@ fn forms_by_rules(
 
   claim are_distinct_and_in_order(result)
   claim every each: VariantNumber {
-    if by_rules(rules, name, each) returns answer { is_listed(result, each, answer.verdict) }
+    if by_rules(rules, name, each) returns answer { lists_answer(result, each, answer.verdict) }
   } by {
     higher_gives_usual(rules, name, each)
   }
@@ -177,7 +177,7 @@ fn forms_by_rules(
     invariant every done in 1..number {
       by_rules(rules, name, done) returns _
         and by_rules(rules, name, done).verdict is :settled(_)
-        and is_listed(forms, done, by_rules(rules, name, done).verdict)
+        and lists_answer(forms, done, by_rules(rules, name, done).verdict)
     }
 
     form: Text = if number == asked { asked_form } else { settled_form(rules, name, number) }

@@ -145,7 +145,7 @@ fn as_base(book: Rulebook, take name: Name, role: Role, form: Str) -> BaseName? 
   usual = inflect(book, name, role)
   prove every each: VariantNumber {
     if inflect(book, name, role, each) returns answer {
-      inflection.is_listed(usual.forms, each, answer.verdict)
+      inflection.lists_answer(usual.forms, each, answer.verdict)
     }
   } by {
     inflection.forms_are_listed(book, name, role, 1, each)

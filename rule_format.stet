@@ -20,11 +20,11 @@ pub spec fn line_asks_for(line: Str, id: RuleId) -> Bool {
     and words[0] == id.kind.name
     and words[1].parts(',').has(id.role.part.name)
     and words[2].parts(',').has(id.role.gender.name)
-    and is_listed(id, words[3..])
+    and has_any_pattern(id, words[3..])
     and gives_case(unicode.words(body), id.role.case)
 }
 
-pub spec fn is_listed(id: RuleId, patterns: [Str]) -> Bool {
+pub spec fn has_any_pattern(id: RuleId, patterns: [Str]) -> Bool {
   any pattern in patterns {
     has_pattern(id, if id.kind == :ending { pattern.trim_prefix("-") } else { pattern })
   }
