@@ -241,7 +241,10 @@ fn departs(own: RecordedForm, name: Str, book: Rulebook, role: Role) -> Bool {
 
   rules = book.rules_for(Role { ..role, case: own.case })
   letters = spelling.tidy(name)
-  if rules.has_exception(spelling.key_of(letters)) { return not offers(rules, letters).has(form) }
+  if is_one_word(rules, letters) {
+    offered = offers(rules, letters)
+    return not offered.is_empty() and not offered.has(form)
+  }
 
   // The combinations multiply, so each word is compared by itself.
   choices = spelling.words_of(letters).map(word => offers(rules, word))
@@ -259,7 +262,7 @@ fn departs(own: RecordedForm, name: Str, book: Rulebook, role: Role) -> Bool {
 fn offers(rules: RuleSet, word: [Char]) -> List<List<Char>> {
   key = spelling.key_of(word)
   best = rules.best_for(key)
-  if is_too_short(key, best) or has_stray_apostrophe(word, best) { return [] }
+  if refusal(word, key, best) is not none { return [] }
 
   best.flat_map(rule => rule.variants.map(each => spelling.likeness(form_by(rule, each, word))))
 }
@@ -371,17 +374,13 @@ fn by_best_rules(rules: RuleSet, word: [Char], number: VariantNumber) -> Inflect
 
   claim result.forms.is_empty()
 
-  text = spelling.text_of(word)
   key = spelling.key_of(word)
   best = rules.best_for(key)
-  if is_too_short(key, best) {
-    return Inflection.in_doubt(:too_short, "\"{text}\" is too short to inflect")
+  if refusal(word, key, best) is some(review) {
+    return Inflection { verdict: :review(review), reasons: [] }
   }
 
-  if has_stray_apostrophe(word, best) {
-    return Inflection.in_doubt(:stray_character, "{text} begins or ends with an apostrophe")
-  }
-
+  text = spelling.text_of(word)
   used = if has_choice(best, number, word) { number } else { 1 }
   verdicts.agree(text, best.map(rule => Reason {
     source: if rule.kind == :exception { :exception } else { :ending },
@@ -416,6 +415,21 @@ fn agree_on(best: [Rule], number: VariantNumber, word: [Char]) -> Bool {
 
   forms = best.map(rule => form_by(rule, rule.variants[number - 1], word))
   forms.all(form => form == forms[0])
+}
+
+// Says why a word gets no form at all from its best rules, if it doesn't.
+fn refusal(word: [Char], key: [Char], best: [Rule]) -> Review? {
+  if is_too_short(key, best) {
+    message = "\"{spelling.text_of(word)}\" is too short to inflect"
+    return Review { doubt: :too_short, message }
+  }
+
+  if has_stray_apostrophe(word, best) {
+    message = "{spelling.text_of(word)} begins or ends with an apostrophe"
+    return Review { doubt: :stray_character, message }
+  }
+
+  none
 }
 
 // A lone letter is most likely an initial, and a word that's all ending has no stem to keep. Only
