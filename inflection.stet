@@ -4,10 +4,11 @@ part proofs/inflection
 
 import ./flaws
 import ./grammar { Case, Role, VariantNumber, max_variants }
+import ./reasons
 import ./rulebook { Rulebook }
 import ./rules { Rule, RuleSet, Variant }
 import ./spelling
-import ./verdicts { Inflection, NumberedForm, Reason, Review, Verdict }
+import ./verdicts { Inflection, NumberedForm, Review, Verdict }
 
 // How a person has had their own name written in one case.
 pub data RecordedForm { case: Case, form: Text }
@@ -226,10 +227,7 @@ fn by_record(name: Str, recorded: [RecordedForm]) -> Inflection {
     return Inflection.in_doubt(:blank, "the recorded form of {name} is blank")
   }
 
-  explanation = "the person's own recorded form"
-  verdicts.agree(name, recorded.map(own => {
-    Reason { source: :recorded, word: name, form: own.form, line: none, explanation }
-  }))
+  verdicts.agree(name, recorded.map(own => reasons.of_record(name, own.form)))
 }
 
 // Whether the rules offer `name` some form in the record's case, and the record is none of them.
@@ -273,9 +271,7 @@ fn as_nominative(letters: [Char]) -> Inflection {
   }
 
   name = spelling.text_of(letters)
-  explanation = "the nominative is the name itself"
-  reason = Reason { source: :nominative, word: name, form: name, line: none, explanation }
-  Inflection { verdict: :settled(name), reasons: [reason] }
+  Inflection { verdict: :settled(name), reasons: [reasons.of_nominative(name)] }
 }
 
 fn by_rules(rules: RuleSet, name: [Char], number: VariantNumber) -> Inflection {
@@ -382,12 +378,9 @@ fn by_best_rules(rules: RuleSet, word: [Char], number: VariantNumber) -> Inflect
 
   text = spelling.text_of(word)
   used = if has_choice(best, number, word) { number } else { 1 }
-  verdicts.agree(text, best.map(rule => Reason {
-    source: if rule.kind == :exception { :exception } else { :ending },
-    word: text,
-    form: form_by(rule, rule.variants[used - 1], word),
-    line: rule.line,
-    explanation: explain(rule, rule.variants[used - 1], key),
+  verdicts.agree(text, best.map(rule => {
+    variant = rule.variants[used - 1]
+    reasons.of_rule(rule, variant, key, text, form_by(rule, variant, word))
   }))
 }
 
@@ -447,30 +440,4 @@ fn has_stray_apostrophe(word: [Char], best: [Rule]) -> Bool {
 
 fn form_by(rule: Rule, variant: Variant, word: [Char]) -> Text {
   spelling.respell(rule.apply(variant, spelling.key_of(word)), word)
-}
-
-fn explain(rule: Rule, variant: Variant, key: [Char]) -> Text {
-  class = rule.class else return "an exception gives this form"
-  var text = match rule.kind {
-    :exception => "an exception puts it in class {class}"
-    :ending => "its ending {show_ending(rule.pattern)} is in class {class}"
-  }
-
-  if rule.removed == variant.added {
-    text.add(", which keeps the ending")
-  } else {
-    text.add(", which turns {show_ending(rule.removed)} into {show_ending(variant.added)}")
-  }
-
-  if variant.change is some(change) and rule.pair_for(variant, key) is some(pair) {
-    from = spelling.text_of(pair.from)
-    text.add(", and the stem change {change.name} turns {from} into {spelling.text_of(pair.to)}")
-  }
-
-  text
-}
-
-// Grammars write the empty ending as -∅.
-fn show_ending(ending: [Char]) -> Text {
-  if ending.is_empty() { "-∅" } else { "-{spelling.text_of(ending)}" }
 }
