@@ -7,6 +7,7 @@ import ./reversals { turns_into }
 import ./rulebook { Rulebook }
 import ./rules { Rule }
 import ./spelling
+import ./variant_forms { lists_answer }
 import ./verdicts { Reason }
 
 // Unlike a Size, this can be the largest Int, which callers pass for no limit.
@@ -145,7 +146,7 @@ fn as_base(book: Rulebook, take name: Name, role: Role, form: Str) -> BaseName? 
   usual = inflect(book, name, role)
   prove every each: VariantNumber {
     if inflect(book, name, role, each) returns answer {
-      inflection.lists_answer(usual.forms, each, answer.verdict)
+      lists_answer(usual.forms, each, answer.verdict)
     }
   } by {
     inflection.forms_are_listed(book, name, role, 1, each)

@@ -1,6 +1,6 @@
-// How the rules' answers for two numbers compare.
+// Why a number above a name's count of variants gives its usual form.
 
-part of inflection
+part of variant_forms
 
 proof fn higher_gives_usual(rules: RuleSet, name: [Char], number: VariantNumber) {
   claim if variant_count(rules, name) returns count
