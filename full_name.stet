@@ -1,7 +1,8 @@
 // Puts a full name into a case, in the order that official documents use.
 
 import ./grammar { Case, Gender, Part, Role, VariantNumber }
-import ./inflection { Name, inflect }
+import ./inflection { inflect }
+import ./names { Name }
 import ./rulebook { Rulebook }
 import ./spelling
 import ./verdicts { Inflection, NumberedForm, Review, Verdict }

@@ -1,19 +1,15 @@
-// Puts one part of a name into a case.
+// Puts one part of a name into a case, by its own record if it has one, and otherwise by the rules.
 
-import ./declension { by_rules, is_one_word, offers, rules_review_alike }
+import ./declension { by_rules, rules_review_alike }
 import ./flaws
-import ./grammar { Case, Role, VariantNumber }
+import ./grammar { Role, VariantNumber }
+import ./names { Name }
 import ./reasons
+import ./records { by_record, departs, is_undisputed, review_of_departure }
 import ./rulebook { Rulebook }
 import ./spelling
 import ./variant_forms { are_distinct_and_in_order, forms_by_rules, lists_answer, with_only_form }
-import ./verdicts { Inflection, Review }
-
-// How a person has had their own name written in one case.
-pub data RecordedForm { case: Case, form: Text }
-
-// A surname, a given name or a patronymic. `text` is in the nominative.
-pub data Name { text: Text, recorded: List<RecordedForm> = [] }
+import ./verdicts { Inflection }
 
 // Returns the form that `name` takes, or a request for review, with the reasoning for either.
 export fn inflect(book: Rulebook, name: Name, role: Role, number: VariantNumber = 1) -> Inflection {
@@ -92,9 +88,7 @@ export fn inflect(book: Rulebook, name: Name, role: Role, number: VariantNumber 
     return Inflection { ..answer, forms }
   }
 
-  text = spelling.text_of(letters)
-  message = "the recorded {departing.case} {departing.form} departs from the rules for {text}"
-  Inflection { ..answer, verdict: :review(Review { doubt: :departing_record, message }) }
+  Inflection { ..answer, verdict: :review(review_of_departure(departing, letters)) }
 }
 
 // Choosing a variant never changes whether a name goes to review, or the doubt and the message.
@@ -131,44 +125,6 @@ pub proof fn forms_are_listed(
 
   review_ignores_number(book, name, role, asked, number)
   review_ignores_number(book, name, role, number, asked)
-}
-
-spec fn is_undisputed(own: RecordedForm, recorded: [RecordedForm]) -> Bool {
-  every other in recorded { other.case != own.case or other.form == own.form }
-}
-
-fn by_record(name: Str, recorded: [RecordedForm]) -> Inflection {
-  if recorded.any(own => flaws.is_blank(own.form)) {
-    return Inflection.in_doubt(:blank, "the recorded form of {name} is blank")
-  }
-
-  verdicts.agree(name, recorded.map(own => reasons.of_record(name, own.form)))
-}
-
-// Whether the rules offer `name` some form in the record's case, and the record is none of them.
-// `role` gives the part and the gender.
-fn departs(own: RecordedForm, name: Str, book: Rulebook, role: Role) -> Bool {
-  if flaws.is_blank(own.form) { return false }
-  form = spelling.likeness(own.form)
-  if own.case == :nominative { return form != spelling.likeness(name) }
-
-  rules = book.rules_for(Role { ..role, case: own.case })
-  letters = spelling.tidy(name)
-  if is_one_word(rules, letters) {
-    offered = offers(rules, letters)
-    return not offered.is_empty() and not offered.has(form)
-  }
-
-  // The combinations multiply, so each word is compared by itself.
-  choices = spelling.words_of(letters).map(word => offers(rules, word))
-  if choices.any(offered => offered.is_empty()) { return false }
-  words = spelling.words_of(form)
-  if words.size != choices.size { return true }
-  for at, word in words {
-    if not choices[at].has(word) { return true }
-  }
-
-  false
 }
 
 fn as_nominative(letters: [Char]) -> Inflection {

@@ -18,11 +18,11 @@ const source = """
   exception surname masculine Рот: Рту _ _ _ _ _
   """
 
-fn inflected(name: Name, case: Case) -> Inflection {
+fn inflected(name: Name, case: grammar.Case) -> Inflection {
   inflect(compiled(source), name, Role { part: :surname, gender: :masculine, case })
 }
 
-fn surname(text: Str, case: Case) -> Text { outcome(inflected(Name { text }, case)) }
+fn surname(text: Str, case: grammar.Case) -> Text { outcome(inflected(Name { text }, case)) }
 
 test surname {
   "Сорока", :dative            => "Сороці"
@@ -58,8 +58,8 @@ test surname {
   "", :nominative           => "blank: the name is blank"
 }
 
-fn with_datives(text: Str, forms: [Str], case: Case) -> Text {
-  outcome(inflected(with_records(text, forms.map(form => (Case.dative, form))), case))
+fn with_datives(text: Str, forms: [Str], case: grammar.Case) -> Text {
+  outcome(inflected(with_records(text, forms.map(form => (grammar.Case.dative, form))), case))
 }
 
 test with_datives {
@@ -77,7 +77,7 @@ test with_datives {
   "Сорока", ["\u{a0}"], :dative               => "blank: the recorded form of Сорока is blank"
 }
 
-fn reasoning(text: Str, case: Case) -> List<Text> {
+fn reasoning(text: Str, case: grammar.Case) -> List<Text> {
   inflected(Name { text }, case).reasons.map(reason => {
     "{reason.form}, {reason.source}, line {reason.line else 0}: {reason.explanation}"
   })

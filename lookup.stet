@@ -2,7 +2,8 @@
 // guesses, and a guess is only kept if inflecting it gives the form again.
 
 import ./grammar { Case, Gender, Part, Role, VariantNumber, max_variants }
-import ./inflection { Name, inflect }
+import ./inflection { inflect }
+import ./names { Name }
 import ./reversals { turns_into }
 import ./rulebook { Rulebook }
 import ./rules { Rule }

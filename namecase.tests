@@ -1,8 +1,9 @@
 // Real declensions, from compiling the rules to looking a form up again.
 
 import ./grammar { Case, Gender, Part, Role }
-import ./inflection { Name, inflect }
+import ./inflection { inflect }
 import ./lookup { Query, base_names }
+import ./names { Name }
 import ./tests/helpers { compiled, outcome, sample, with_records }
 
 // The six cases after the nominative, with "?" for one that goes to review.

@@ -2,7 +2,7 @@
 
 import ../full_name { FullInflection, FullName, VariantNumbers, inflect_full }
 import ../grammar { Case, Gender }
-import ../inflection { Name }
+import ../names { Name }
 import ../verdicts { Verdict }
 import ./helpers { compiled, listed, sample, with_records }
 

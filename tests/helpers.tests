@@ -2,7 +2,7 @@
 
 import ../compiler
 import ../grammar { Case }
-import ../inflection { Name, RecordedForm }
+import ../names { Name, RecordedForm }
 import ../rulebook { Rulebook }
 import ../verdicts { Inflection }
 

@@ -4,8 +4,9 @@
 import ../compiler
 import ../full_name { FullName, VariantNumbers, inflect_full }
 import ../grammar { Case, Gender, Part, Role, VariantNumber }
-import ../inflection { Name, RecordedForm, inflect }
+import ../inflection { inflect }
 import ../lookup { Query, base_names }
+import ../names { Name, RecordedForm }
 
 table Letter | text: Str {
   a          | "а"

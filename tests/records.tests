@@ -2,8 +2,9 @@
 
 import ../full_name { FullName, inflect_full }
 import ../grammar { Case, Part, Role }
-import ../inflection { Name, inflect }
+import ../inflection { inflect }
 import ../lookup { Query, base_names }
+import ../names { Name }
 import ./helpers { compiled, outcome, sample, with_records }
 
 fn mans(part: Part, case: Case) -> Role { Role { part, gender: :masculine, case } }

@@ -1,8 +1,9 @@
 // Stem changes with many pairs, which several classes share.
 
 import ../grammar { Case, Role }
-import ../inflection { Name, inflect }
+import ../inflection { inflect }
 import ../lookup { Query, base_names }
+import ../names { Name }
 import ../rulebook { Rulebook }
 import ./helpers { compiled, outcome }
 

@@ -2,7 +2,8 @@
 
 import ../full_name { FullInflection, FullName, VariantNumbers, inflect_full }
 import ../grammar { Case, Part, Role, VariantNumber }
-import ../inflection { Name, inflect }
+import ../inflection { inflect }
+import ../names { Name }
 import ../verdicts { Inflection }
 import ./helpers { compiled, listed, outcome, sample, with_records }
 
