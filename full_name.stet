@@ -57,24 +57,18 @@ export fn inflect_full(
     }
   }
 
-  spec parts = listed(result.surname) + listed(result.given) + listed(result.patronymic)
+  spec parts = if_present(result.surname) + if_present(result.given) + if_present(result.patronymic)
   claim (result.verdict is :settled(_))
     == (parts.size > 0 and every part in parts { part.verdict is :settled(_) })
   claim if result.verdict is :settled(text) { text == verdicts.settled_forms(parts).join(" ") }
 
-  surname = inflect_part(
-    book,
-    name.surname,
-    Role { part: :surname, gender, case },
-    numbers.surname,
-    surname_in_capitals,
+  surname = name.surname.map(
+    it => inflect_surname(book, it, gender, case, numbers.surname, surname_in_capitals)
   )
-  given = inflect_part(book, name.given, Role { part: :given, gender, case }, numbers.given)
-  patronymic = inflect_part(
-    book,
-    name.patronymic,
-    Role { part: :patronymic, gender, case },
-    numbers.patronymic,
+  given =
+    name.given.map(it => inflect(book, it, Role { part: :given, gender, case }, numbers.given))
+  patronymic = name.patronymic.map(
+    it => inflect(book, it, Role { part: :patronymic, gender, case }, numbers.patronymic)
   )
 
   var present = List<Inflection>()
@@ -89,6 +83,46 @@ export fn inflect_full(
   }
 
   FullInflection { verdict, surname, given, patronymic }
+}
+
+fn inflect_surname(
+  book: Rulebook,
+  surname: Name,
+  gender: Gender,
+  case: Case,
+  number: VariantNumber,
+  wants_capitals: Bool,
+) -> Inflection {
+  answer = inflect(book, surname, Role { part: :surname, gender, case }, number)
+
+  // A recorded form is given exactly as it was recorded, whatever is asked for.
+  if not wants_capitals or surname.recorded.any(own => own.case == case) { return answer }
+  in_capitals(answer)
+}
+
+// The reasons keep the name's own spelling.
+fn in_capitals(take answer: Inflection) -> Inflection {
+  claim is_in_capitals(result, answer)
+
+  :settled(form) = answer.verdict else return answer
+  verdict: Verdict = :settled(spelling.capitals(form))
+  forms = answer.forms.map(each => NumberedForm { ..each, form: spelling.capitals(each.form) })
+  Inflection { ..answer, verdict, forms }
+}
+
+spec fn if_present(part: Inflection?) -> [Inflection] {
+  if part is some(it) { [it] } else { [] }
+}
+
+// `after` is `before` with its form and each listed form in capitals, and nothing else changed.
+spec fn is_in_capitals(after: Inflection, before: Inflection) -> Bool {
+  :settled(form) = before.verdict else return after == before
+  after.verdict == :settled(spelling.capitals(form))
+    and after.reasons == before.reasons
+    and after.forms.size == before.forms.size
+    and every at, each in before.forms {
+      after.forms[at].number == each.number and after.forms[at].form == spelling.capitals(each.form)
+    }
 }
 
 // Asking for capitals never changes a review, or anything else but the surname's capitals.
@@ -111,44 +145,4 @@ pub proof fn only_capitals_change(
         asked == plain
       }
   }
-}
-
-// `after` is `before` with its form and each listed form in capitals, and nothing else changed.
-spec fn is_in_capitals(after: Inflection, before: Inflection) -> Bool {
-  :settled(form) = before.verdict else return after == before
-  after.verdict == :settled(spelling.capitals(form))
-    and after.reasons == before.reasons
-    and after.forms.size == before.forms.size
-    and every at, each in before.forms {
-      after.forms[at].number == each.number and after.forms[at].form == spelling.capitals(each.form)
-    }
-}
-
-fn inflect_part(
-  book: Rulebook,
-  part: Name?,
-  role: Role,
-  number: VariantNumber,
-  wants_capitals: Bool = false,
-) -> Inflection? {
-  name = try part
-  answer = inflect(book, name, role, number)
-
-  // A recorded form is given exactly as it was recorded, whatever is asked for.
-  if not wants_capitals or name.recorded.any(own => own.case == role.case) { return answer }
-  in_capitals(answer)
-}
-
-// The reasons keep the name's own spelling.
-fn in_capitals(take answer: Inflection) -> Inflection {
-  claim is_in_capitals(result, answer)
-
-  :settled(form) = answer.verdict else return answer
-  verdict: Verdict = :settled(spelling.capitals(form))
-  forms = answer.forms.map(each => NumberedForm { ..each, form: spelling.capitals(each.form) })
-  Inflection { ..answer, verdict, forms }
-}
-
-spec fn listed(part: Inflection?) -> [Inflection] {
-  if part is some(it) { [it] } else { [] }
 }
