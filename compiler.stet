@@ -37,7 +37,7 @@ type Compiler {
   book: Rulebook = Rulebook.new(),
 }
   // A lookup can undo any stem change that a rule could be given.
-  claim every _, change in @changes { @book.stems.has_pairs(change) }
+  claim every _, change in @changes { @book.reversals.has_pairs(change) }
   claim every _, class in @classes {
     every ending in class.endings { @book.has_changes_of(ending.variants) }
   }
@@ -188,7 +188,7 @@ fn Compiler.class_ending(self, case: Case, cell: Str) -> ClassEnding {
 }
 
 fn Compiler.class_variant(self, text: Str) -> Variant {
-  claim if succeeds { @book.stems.covers(result) }
+  claim if succeeds { @book.reversals.has_change_of(result) }
 
   (ending, rest) = text.cut('+')
   added = @ending(ending)

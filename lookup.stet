@@ -231,7 +231,7 @@ spec fn must_be_tried(book: Rulebook, name: Name, role: Role, query: Query) -> B
   if query.on_file.has(name) { return true }
   if not is_unfiled(name, query) or not suits_namesakes(book, name, role, query) { return false }
   if role.case == :nominative { return name.text == query.form }
-  guesses(book, query.form, role).has(name.text)
+  book.reversals.guesses(role, query.form).has(name.text)
 }
 
 fn roles(query: Query) -> List<Role> {
@@ -268,7 +268,7 @@ fn candidates(book: Rulebook, query: Query, role: Role) -> List<Name> {
     texts.add(query.form)
   } else {
     // A hyphenated form comes either from an exception for the whole name or from its words.
-    texts.extend(guesses(book, query.form, role))
+    texts.extend(book.reversals.guesses(role, query.form))
     if query.form.has('-') { texts.extend(word_combinations(book, query, role)) }
   }
 
@@ -340,22 +340,20 @@ fn overruled_among(
   on_file.difference(agreeing)
 }
 
-fn guesses(book: Rulebook, form: Str, role: Role) -> List<Text> {
-  // Every word that one of the role's rules turns into the form is there, written as the form is.
-  claim every rule: Rule {
-    every variant in rule.variants {
-      every key: List<Char> {
-        if book.rules_for(role).has(rule)
-            and turns_into(rule, variant, key, spelling.folded(form.char_list())) {
-          result.has(spelling.respell(key, form.char_list()))
+// Every word that one of the role's rules turns into the form is guessed, written as the form is.
+pub proof fn every_rule_is_undone(book: Rulebook, role: Role, form: Str) {
+  claim if book.reversals.guesses(role, form) returns guesses {
+    every rule: Rule {
+      every variant in rule.variants {
+        every key: List<Char> {
+          if book.rules_for(role).has(rule)
+              and turns_into(rule, variant, key, spelling.folded(form.char_list())) {
+            guesses.has(spelling.respell(key, form.char_list()))
+          }
         }
       }
     }
   }
-
-  letters = form.char_list()
-  keys = book.reversals_for(role).guesses(spelling.key_of(letters), book.stems)
-  keys.map(key => spelling.respell(key, letters))
 }
 
 // A base of one word of a form, and all the numbers that turn it into that word.
@@ -376,7 +374,7 @@ fn word_combinations(book: Rulebook, query: Query, role: Role) -> List<Text> {
 }
 
 fn word_bases(book: Rulebook, word: Str, role: Role) -> List<WordBase> {
-  guesses(book, word, role).filter_map(text => {
+  book.reversals.guesses(role, word).filter_map(text => {
     name = Name { text }
     forms = inflect(book, name, role).forms
     if not forms.any(each => each.form == word) { return none }

@@ -1,28 +1,17 @@
 // A compiled rule file.
 
-import ./changed_tails { ChangedTails }
 import ./grammar { Role }
 import ./reversals { Reversals }
 import ./rules { Kind, Rule, RuleSet, StemChange, Variant }
 
 const no_rules = RuleSet.new()
-const no_reversals = Reversals.new()
 
 // It never changes once it's compiled, so any number of threads may read it.
-pub type Rulebook {
-  sets: Map<Role, RuleSet>,
-  reversals: Map<Role, Reversals>,
-  // The pairs of every stem change, once for all roles.
-  pub readonly stems: ChangedTails,
-}
+pub type Rulebook { sets: Map<Role, RuleSet>, pub readonly reversals: Reversals }
   // The index for lookups is never behind the rules.
   claim every role, set in @sets {
     every rule: Rule {
-      if set.has(rule) {
-        @reversals.get(role) is some(index)
-          and index.undoes(rule)
-          and every variant in rule.variants { @stems.covers(variant) }
-      }
+      if set.has(rule) { @reversals.undoes(role, rule) }
     }
   }
 
@@ -47,20 +36,20 @@ pub spec fn Rulebook.gained(self, before: Rulebook, is_new: fn(RuleId) -> Bool) 
 }
 
 pub spec fn Rulebook.has_changes_of(self, variants: [Variant]) -> Bool {
-  every variant in variants { @stems.covers(variant) }
+  every variant in variants { @reversals.has_change_of(variant) }
 }
 
 pub fn Rulebook.new() -> Rulebook {
   claim every id: RuleId { not result.has(id) }
 
-  Rulebook { sets: Map(), reversals: Map(), stems: ChangedTails.new() }
+  Rulebook { sets: Map(), reversals: Reversals.new() }
 }
 
 pub fn Rulebook.add_change(edit self, change: StemChange) {
-  claim @stems.has_pairs(change) and @stems.keeps(old @stems)
+  claim @reversals.has_pairs(change) and @reversals.keeps(old @reversals)
   claim @gained(old self, _ => false)
 
-  @stems.add_pairs(change)
+  @reversals.add_change(change)
 }
 
 pub fn Rulebook.add(edit self, role: Role, rule: Rule) {
@@ -77,15 +66,7 @@ pub fn Rulebook.add(edit self, role: Role, rule: Rule) {
   claim @gained(old self, id => id.role == role and id.is_of(rule))
 
   @sets.get_or_insert(role, RuleSet.new()).add(rule)
-  @reversals.get_or_insert(role, Reversals.new()).add(rule)
+  @reversals.add(role, rule)
 }
 
 pub fn Rulebook.rules_for(self, role: Role) -> read RuleSet { @sets.get(role) else no_rules }
-
-pub fn Rulebook.reversals_for(self, role: Role) -> read Reversals {
-  claim every rule: Rule {
-    if @rules_for(role).has(rule) { result.undoes(rule) and @has_changes_of(rule.variants) }
-  }
-
-  @reversals.get(role) else no_reversals
-}
