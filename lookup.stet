@@ -1,7 +1,8 @@
 // Finds the names that an inflected form can have come from. The rules are run backward to make
 // guesses, and a guess is only kept if inflecting it gives the form again.
 
-import ./grammar { Case, Gender, Part, Role, VariantNumber, max_variants }
+import ./combinations { Limit, TooManyCombinations, word_combinations }
+import ./grammar { Case, Gender, Part, Role, VariantNumber }
 import ./inflection { inflect }
 import ./names { Name }
 import ./reversals { turns_into }
@@ -10,9 +11,6 @@ import ./rules { Rule }
 import ./spelling
 import ./variant_forms { lists_answer }
 import ./verdicts { Reason }
-
-// Unlike a Size, this can be the largest Int, which callers pass for no limit.
-pub type Limit = Int where it >= 0
 
 pub data Query {
   form: Text,
@@ -31,9 +29,6 @@ pub data Query {
 
 // `number` is the lowest that gives the form, and the reasons are that number's.
 pub data BaseName { name: Name, role: Role, number: VariantNumber, reasons: List<Reason> }
-
-// The form's words have more combinations of bases than the query's `max_combinations`.
-pub data TooManyCombinations { limit: Int }
 
 // Every base has a reason for every word, so a long form can take a great deal of memory.
 const max_form_length = 200
@@ -269,7 +264,9 @@ fn candidates(book: Rulebook, query: Query, role: Role) -> List<Name> {
   } else {
     // A hyphenated form comes either from an exception for the whole name or from its words.
     texts.extend(book.reversals.guesses(role, query.form))
-    if query.form.has('-') { texts.extend(word_combinations(book, query, role)) }
+    if query.form.has('-') {
+      texts.extend(word_combinations(book, query.form, role, query.max_combinations))
+    }
   }
 
   unfiled = not_overruled(book, not_on_file(texts, query), role, query)
@@ -354,65 +351,4 @@ pub proof fn every_rule_is_undone(book: Rulebook, role: Role, form: Str) {
       }
     }
   }
-}
-
-// A base of one word of a form, and all the numbers that turn it into that word.
-type WordBase { text: Text, numbers: List<VariantNumber> }
-
-// Returns each way to choose a base for every word of the form, such that one number suits them
-// all.
-fn word_combinations(book: Rulebook, query: Query, role: Role) -> List<Text> {
-  words = query.form.split('-').map(word => word_bases(book, word, role))
-
-  // The numbers often leave the same choices, which are only combined once.
-  var different = List<List<List<Text>>>()
-  for number in 1..=max_variants {
-    different.push_unique(words.map(bases => bases_for(bases, number)))
-  }
-
-  different.flat_map(choices => combinations(choices, query.max_combinations))
-}
-
-fn word_bases(book: Rulebook, word: Str, role: Role) -> List<WordBase> {
-  book.reversals.guesses(role, word).filter_map(text => {
-    name = Name { text }
-    forms = inflect(book, name, role).forms
-    if not forms.any(each => each.form == word) { return none }
-
-    var numbers = List<VariantNumber>()
-    for number in 1..=max_variants {
-      if forms.size == 1 or inflect(book, name, role, number).verdict == :settled(word) {
-        numbers.push(number)
-      }
-    }
-
-    WordBase { text, numbers }
-  })
-}
-
-fn bases_for(bases: [WordBase], number: VariantNumber) -> List<Text> {
-  bases.filter_map(base => if base.numbers.has(number) { base.text } else { none })
-}
-
-fn combinations(choices: [List<Text>], limit: Limit) -> List<Text> {
-  if choices.any(bases => bases.is_empty()) { return [] }
-
-  var count = 1
-  for bases in choices {
-    if count > limit / bases.size { fail TooManyCombinations { limit } }
-    count *= bases.size
-  }
-
-  List.filled_by(count, number => combination(choices, number))
-}
-
-// Reads `number` as one digit for each word, which picks that word's base.
-fn combination(choices: [List<Text>], number: Int) -> Text {
-  var words = List<Str>(), rest = number
-  for bases in choices {
-    words.push(bases[rest % bases.size])
-    rest /= bases.size
-  }
-
-  words.join("-")
 }
