@@ -5,6 +5,7 @@ import ./combinations { Limit, TooManyCombinations, word_combinations }
 import ./grammar { Case, Gender, Part, Role, VariantNumber }
 import ./inflection { inflect }
 import ./names { Name }
+import ./on_file { allowed_guesses, is_new, suits_namesakes }
 import ./reversals { turns_into }
 import ./rulebook { Rulebook }
 import ./rules { Rule }
@@ -62,7 +63,8 @@ export fn base_names(book: Rulebook, query: Query) -> List<BaseName>
   // Other capitals, or another apostrophe, don't get a base around those records.
   claim if succeeds {
     every base in result {
-      query.on_file.has(base.name) or suits_namesakes(book, base.name, base.role, query)
+      query.on_file.has(base.name)
+        or suits_namesakes(book, base.name, query.on_file, base.role, query.form)
     }
   }
 
@@ -101,6 +103,53 @@ export fn base_names(book: Rulebook, query: Query) -> List<BaseName>
   }
 
   found
+}
+
+fn roles(query: Query) -> List<Role> {
+  claim every role: Role { result.has(role) == is_asked_for(role, query) }
+
+  var roles = List<Role>()
+  for gender in Gender.all {
+    for case in Case.all {
+      if (query.gender else gender) == gender and (query.case else case) == case {
+        roles.push(Role { part: query.part, gender, case })
+      }
+    }
+  }
+
+  roles
+}
+
+// Returns the names to try: those on file, and the guesses that they allow.
+fn candidates(book: Rulebook, query: Query, role: Role) -> List<Name> {
+  claim if succeeds {
+    every name in result {
+      query.on_file.has(name)
+        or (is_new(name, query.on_file)
+          and suits_namesakes(book, name, query.on_file, role, query.form))
+    }
+  }
+
+  claim if succeeds {
+    every name: Name {
+      if must_be_tried(book, name, role, query) { result.has(name) }
+    }
+  }
+
+  var texts = Set<Text>()
+  if role.case == :nominative {
+    texts.add(query.form)
+  } else {
+    // A hyphenated form comes either from an exception for the whole name or from its words.
+    texts.extend(book.reversals.guesses(role, query.form))
+    if query.form.has('-') {
+      texts.extend(word_combinations(book, query.form, role, query.max_combinations))
+    }
+  }
+
+  allowed = allowed_guesses(book, texts, query.on_file, role, query.form)
+  names = Set.of(query.on_file).keys() + allowed
+  names.sorted_by(name => name.text[..])
 }
 
 // Keeps the names that take exactly this form.
@@ -184,39 +233,7 @@ spec fn is_asked_for(role: Role, query: Query) -> Bool {
 }
 
 spec fn honors_records(name: Name, query: Query) -> Bool {
-  query.on_file.has(name) or is_unfiled(name, query)
-}
-
-spec fn is_unfiled(name: Name, query: Query) -> Bool {
-  opaque
-
-  name.recorded.is_empty()
-    and every filed in query.on_file { spelling.tidy(filed.text) != spelling.tidy(name.text) }
-}
-
-// Some names on file have this likeness, and none of them takes the form.
-spec fn is_overruled(book: Rulebook, likeness: [Char], role: Role, query: Query) -> Bool {
-  opaque
-
-  (any filed in query.on_file { spelling.likeness(filed.text) == likeness })
-    and every filed in query.on_file {
-      spelling.likeness(filed.text) != likeness
-        or not takes_form_like(book, filed, role, query.form)
-    }
-}
-
-spec fn takes_form_like(book: Rulebook, name: Name, role: Role, form: Str) -> Bool {
-  opaque
-
-  any own in inflect(book, name, role).forms {
-    spelling.likeness(own.form) == spelling.likeness(form)
-  }
-}
-
-spec fn suits_namesakes(book: Rulebook, name: Name, role: Role, query: Query) -> Bool {
-  opaque
-
-  not is_overruled(book, spelling.likeness(name.text), role, query)
+  query.on_file.has(name) or is_new(name, query.on_file)
 }
 
 // This leaves out the combinations of a hyphenated form's words, which are only tested.
@@ -224,117 +241,13 @@ spec fn must_be_tried(book: Rulebook, name: Name, role: Role, query: Query) -> B
   opaque
 
   if query.on_file.has(name) { return true }
-  if not is_unfiled(name, query) or not suits_namesakes(book, name, role, query) { return false }
+  if not is_new(name, query.on_file)
+      or not suits_namesakes(book, name, query.on_file, role, query.form) {
+    return false
+  }
+
   if role.case == :nominative { return name.text == query.form }
   book.reversals.guesses(role, query.form).has(name.text)
-}
-
-fn roles(query: Query) -> List<Role> {
-  claim every role: Role { result.has(role) == is_asked_for(role, query) }
-
-  var roles = List<Role>()
-  for gender in Gender.all {
-    for case in Case.all {
-      if (query.gender else gender) == gender and (query.case else case) == case {
-        roles.push(Role { part: query.part, gender, case })
-      }
-    }
-  }
-
-  roles
-}
-
-fn candidates(book: Rulebook, query: Query, role: Role) -> List<Name> {
-  claim if succeeds {
-    every name in result {
-      query.on_file.has(name)
-        or (is_unfiled(name, query) and suits_namesakes(book, name, role, query))
-    }
-  }
-
-  claim if succeeds {
-    every name: Name {
-      if must_be_tried(book, name, role, query) { result.has(name) }
-    }
-  }
-
-  var texts = Set<Text>()
-  if role.case == :nominative {
-    texts.add(query.form)
-  } else {
-    // A hyphenated form comes either from an exception for the whole name or from its words.
-    texts.extend(book.reversals.guesses(role, query.form))
-    if query.form.has('-') {
-      texts.extend(word_combinations(book, query.form, role, query.max_combinations))
-    }
-  }
-
-  unfiled = not_overruled(book, not_on_file(texts, query), role, query)
-  names = Set.of(query.on_file).keys() + unfiled
-  names.sorted_by(name => name.text[..])
-}
-
-// `inflect` tidies a name, so stray spaces in a record don't make it someone else's.
-fn not_on_file(texts: Set<Text>, query: Query) -> List<Name> {
-  claim every name: Name {
-    result.has(name) == (texts.has(name.text) and is_unfiled(name, query))
-  }
-
-  names = texts.map(text => Name { text })
-  if query.on_file.is_empty() { return names }
-
-  filed = Set.of(query.on_file.map(name => spelling.tidy(name.text)))
-  names.filter(name => not filed.has(spelling.tidy(name.text)))
-}
-
-// Documents often write a name in capitals, so a name on file also speaks for those that are like
-// it.
-fn not_overruled(book: Rulebook, take names: List<Name>, role: Role, query: Query) -> List<Name> {
-  claim every name: Name {
-    result.has(name) == (names.has(name) and suits_namesakes(book, name, role, query))
-  }
-
-  if query.on_file.is_empty() or names.is_empty() { return names }
-
-  guessed = Set.of(names.map(name => spelling.likeness(name.text)))
-  overruled = overruled_among(book, guessed, role, query)
-  names.filter(name => not overruled.has(spelling.likeness(name.text)))
-}
-
-// Returns the likenesses that belong to names on file, none of which takes the form.
-fn overruled_among(
-  book: Rulebook,
-  guessed: Set<List<Char>>,
-  role: Role,
-  query: Query,
-) -> Set<List<Char>> {
-  claim every likeness in guessed {
-    result.has(likeness) == is_overruled(book, likeness, role, query)
-  }
-
-  var on_file = Set<List<Char>>(), agreeing = Set<List<Char>>()
-  for at, filed in query.on_file {
-    invariant every each in guessed {
-      on_file.has(each) == any done in query.on_file[..at] { spelling.likeness(done.text) == each }
-    }
-
-    invariant every each in guessed {
-      agreeing.has(each) == any done in query.on_file[..at] {
-        spelling.likeness(done.text) == each and takes_form_like(book, done, role, query.form)
-      }
-    }
-
-    likeness = spelling.likeness(filed.text)
-    if not guessed.has(likeness) { continue }
-
-    on_file.add(likeness)
-    forms = inflect(book, filed, role).forms
-    if forms.any(own => spelling.likeness(own.form) == spelling.likeness(query.form)) {
-      agreeing.add(likeness)
-    }
-  }
-
-  on_file.difference(agreeing)
 }
 
 // Every word that one of the role's rules turns into the form is guessed, written as the form is.
