@@ -101,11 +101,14 @@ fn Tails.add(edit self, written: [Char], base: [Char], change: Str?) {
 
   @longest = max(@longest, written.size)
   edit bases = @bases.get_or_insert(spelling.key_of(written), Map())
+  if bases.is_empty() {
+    // Most forms that an exception spells out have one base, and a new Map has room for several.
+    bases.put(base, Set())
+    bases.shrink_to_fit()
+  }
+
   edit changes = bases.get_or_insert(base, Set())
   if change is some(name) { changes.add(name) }
-
-  // Most forms that an exception spells out have one base, and a new Map has room for several.
-  if bases.size == 1 { bases.shrink_to_fit() }
 }
 
 // The rest is for claims.
