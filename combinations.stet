@@ -29,7 +29,7 @@ pub fn word_combinations(book: Rulebook, form: Str, role: Role, limit: Limit) ->
 }
 
 fn word_bases(book: Rulebook, word: Str, role: Role) -> List<WordBase> {
-  book.reversals.guesses(role, word).filter_map(text => {
+  book.guesses(role, word).filter_map(text => {
     name = Name { text }
     forms = inflect(book, name, role).forms
     if not forms.any(each => each.form == word) { return none }

@@ -6,10 +6,7 @@ import ./grammar { Case, Gender, Part, Role, VariantNumber }
 import ./inflection { inflect }
 import ./names { Name }
 import ./on_file { allowed_guesses, is_new, suits_namesakes }
-import ./reversals { turns_into }
 import ./rulebook { Rulebook }
-import ./rules { Rule }
-import ./spelling
 import ./variant_forms { lists_answer }
 import ./verdicts { Reason }
 
@@ -141,7 +138,7 @@ fn candidates(book: Rulebook, query: Query, role: Role) -> List<Name> {
     texts.add(query.form)
   } else {
     // A hyphenated form comes either from an exception for the whole name or from its words.
-    texts.extend(book.reversals.guesses(role, query.form))
+    texts.extend(book.guesses(role, query.form))
     if query.form.has('-') {
       texts.extend(word_combinations(book, query.form, role, query.max_combinations))
     }
@@ -247,21 +244,5 @@ spec fn must_be_tried(book: Rulebook, name: Name, role: Role, query: Query) -> B
   }
 
   if role.case == :nominative { return name.text == query.form }
-  book.reversals.guesses(role, query.form).has(name.text)
-}
-
-// Every word that one of the role's rules turns into the form is guessed, written as the form is.
-pub proof fn every_rule_is_undone(book: Rulebook, role: Role, form: Str) {
-  claim if book.reversals.guesses(role, form) returns guesses {
-    every rule: Rule {
-      every variant in rule.variants {
-        every key: List<Char> {
-          if book.rules_for(role).has(rule)
-              and turns_into(rule, variant, key, spelling.folded(form.char_list())) {
-            guesses.has(spelling.respell(key, form.char_list()))
-          }
-        }
-      }
-    }
-  }
+  book.guesses(role, query.form).has(name.text)
 }

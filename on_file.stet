@@ -2,6 +2,8 @@
 // that are like it (`spelling.likeness`). Documents often write a name in capitals, so its
 // namesakes speak for it.
 
+part proofs/on_file
+
 import ./grammar { Role }
 import ./inflection { inflect }
 import ./names { Name }
@@ -27,6 +29,12 @@ pub fn allowed_guesses(
   if on_file.is_empty() or names.is_empty() { return names }
 
   namesakes = namesakes_of(names, on_file)
+  prove every name in names {
+    namesakes_decide(book, name, namesakes[likeness(name.text)], on_file, role, form)
+  } by {
+    only_namesakes_matter(book, name, namesakes[likeness(name.text)], on_file, role, form)
+  }
+
   names.filter(name => is_allowed_by(book, name, namesakes[likeness(name.text)], role, form))
 }
 
@@ -47,8 +55,6 @@ fn namesakes_of(names: [Name], on_file: [Name]) -> Map<List<Char>, List<read Nam
   groups
 }
 
-// A namesake with the very same text is tried in the guess's place. Otherwise one of them has to
-// take the form too. `inflect` tidies a name, so stray spaces don't make it someone else's.
 fn is_allowed_by(
   book: Rulebook,
   guess: Name,
@@ -56,11 +62,16 @@ fn is_allowed_by(
   role: Role,
   form: Str,
 ) -> Bool {
+  claim result == allows(book, guess, namesakes, role, form)
+
   if namesakes.is_empty() { return true }
 
+  // A namesake with the very same text is tried in the guess's place. `inflect` tidies a name, so
+  // stray spaces don't make it someone else's.
   text = tidy(guess.text)
   if namesakes.any(filed => tidy(filed.text) == text) { return false }
 
+  // Otherwise, one of them has to take the form too.
   wanted = likeness(form)
   namesakes.any(filed => inflect(book, filed, role).forms.any(own => likeness(own.form) == wanted))
 }
@@ -92,17 +103,7 @@ pub spec fn suits_namesakes(
 }
 
 spec fn takes_form_like(book: Rulebook, name: Name, role: Role, form: Str) -> Bool {
-  opaque
-
   any own in inflect(book, name, role).forms { are_alike(own.form, form) }
 }
 
 spec fn are_alike(one: Str, other: Str) -> Bool { likeness(one) == likeness(other) }
-
-spec fn are_grouped(groups: Map<List<Char>, List<read Name>>, names: [Name]) -> Bool {
-  every key, group in groups {
-    every name: Name {
-      group.has(name) == (names.has(name) and likeness(name.text) == key)
-    }
-  }
-}

@@ -20,49 +20,50 @@ type Replacement { start: Size, base: [Char], changes: read Set<Text> }
 
 pub fn Reversals.new() -> Reversals { Reversals {} }
 
-// Returns every word that one of the role's rules could turn into `form`, written as the form is.
-// It returns others too, since it doesn't ask whether the rule's pattern matches, or whether a
-// better rule does.
-pub fn Reversals.guesses(self, role: Role, form: Str) -> List<Text> {
-  claim every word: List<Char> {
-    if @leads_back(role, spelling.folded(form.char_list()), word) {
-      result.has(spelling.respell(word, form.char_list()))
-    }
-  }
-
-  endings = @endings.get(role) else return []
-  letters = form.char_list()
-  key = spelling.key_of(letters)
-  bases = undo(key, endings, @pairs)
-  prove every word: List<Char> {
-    if @leads_back(role, key, word) { bases.has(word) }
-  } by {
-    has_reading(self, role, key, word)
-  }
-
-  bases.map(base => spelling.respell(base, letters))
-}
-
-// Undoes each ending that fits `form`, by itself and with each pair that fits what's before it.
-fn undo(form: [Char], endings: Tails, pairs: Tails) -> Set<List<Char>> {
-  claim every reading: Reading {
-    if reading.fits(form, endings, pairs) { result.has(reading.base(form)) }
-  }
-
-  var bases = Set<List<Char>>()
-  for ending in endings.replacements(form) {
-    stem = form[..ending.start]
-    bases.add(stem + ending.base)
-    if ending.changes.is_empty() { continue }
-
-    for pair in pairs.replacements(stem) {
-      if pair.changes.has_any(ending.changes) {
-        bases.add(form[..pair.start] + pair.base + ending.base)
+// Returns every key that one of the role's rules could turn into the key `form`, and others too: it
+// doesn't ask whether the rule's pattern matches, or whether a better rule does.
+pub fn Reversals.undo(self, role: Role, form: [Char]) -> Set<List<Char>> {
+  claim every rule: Rule {
+    every variant: Variant {
+      every word: List<Char> {
+        if @undoes_variant(role, rule, variant) and turns_into(rule, variant, word, form) {
+          result.has(word)
+        }
       }
     }
+  } by {
+    has_reading(self, role, rule, variant, word, form)
+  }
+
+  endings = @endings.get(role) else return Set()
+  var bases = Set<List<Char>>()
+  for ending in endings.replacements(form) { undo_ending(edit bases, form, ending, @pairs) }
+  prove every reading: Reading {
+    if reading.fits(form, endings, @pairs) { bases.has(reading.base(form)) }
   }
 
   bases
+}
+
+// Undoes the ending by itself, and with each pair of its stem changes that fits what's before it.
+fn undo_ending(edit bases: Set<List<Char>>, form: [Char], ending: Replacement, pairs: Tails) {
+  require ending.start <= form.size
+
+  claim every base in old bases { bases.has(base) }
+  claim every reading: Reading {
+    if reading.ends_in(ending) and reading.has_pair_in(form, pairs) {
+      bases.has(reading.base(form))
+    }
+  }
+
+  stem = form[..ending.start]
+  bases.add(stem + ending.base)
+  if ending.changes.is_empty() { return }
+
+  bases.extend(pairs.replacements(stem).filter_map(pair => {
+    if not pair.changes.has_any(ending.changes) { return none }
+    form[..pair.start] + pair.base + ending.base
+  }))
 }
 
 fn Tails.replacements(self, word: [Char]) -> List<Replacement> {
@@ -90,10 +91,14 @@ pub fn Reversals.add(edit self, role: Role, rule: Rule) {
 
   claim @undoes(role, rule) and @keeps(old self)
 
-  edit endings = @endings.get_or_insert(role, Tails {})
-  for variant in rule.variants {
-    endings.add(variant.added, rule.removed, variant.change?.name)
-  }
+  @endings.get_or_insert(role, Tails {}).add_endings(rule)
+}
+
+fn Tails.add_endings(edit self, rule: Rule) {
+  claim every variant in rule.variants { @has_ending(rule, variant) }
+  claim @has_all(old self)
+
+  for variant in rule.variants { @add(variant.added, rule.removed, variant.change?.name) }
 }
 
 fn Tails.add(edit self, written: [Char], base: [Char], change: Str?) {
@@ -123,14 +128,6 @@ pub spec fn turns_into(rule: Rule, variant: Variant, word: [Char], form: [Char])
     and spelling.folded(rule.apply(variant, word)) == form
 }
 
-pub spec fn Reversals.leads_back(self, role: Role, form: [Char], word: [Char]) -> Bool {
-  any rule: Rule {
-    any variant: Variant {
-      @undoes_variant(role, rule, variant) and turns_into(rule, variant, word, form)
-    }
-  }
-}
-
 pub spec fn Reversals.undoes(self, role: Role, rule: Rule) -> Bool {
   every variant in rule.variants { @undoes_variant(role, rule, variant) }
 }
@@ -138,7 +135,7 @@ pub spec fn Reversals.undoes(self, role: Role, rule: Rule) -> Bool {
 // It has the variant's ending, and every pair of its stem change.
 spec fn Reversals.undoes_variant(self, role: Role, rule: Rule, variant: Variant) -> Bool {
   @endings.get(role) is some(endings)
-    and endings.has(spelling.folded(variant.added), rule.removed, variant.change?.name)
+    and endings.has_ending(rule, variant)
     and @has_change_of(variant)
 }
 
@@ -151,16 +148,32 @@ pub spec fn Reversals.has_pairs(self, change: StemChange) -> Bool {
   every pair in change.pairs { @pairs.has(spelling.folded(pair.to), pair.from, change.name) }
 }
 
+// It can undo all that `before` could.
 pub spec fn Reversals.keeps(self, before: Reversals) -> Bool {
-  @pairs.has_all(before.pairs) and every role, tails in before.endings {
-    @endings.get(role) is some(endings) and endings.has_all(tails)
-  }
+  (every change: StemChange {
+    if before.has_pairs(change) { @has_pairs(change) }
+  })
+    and every role: Role {
+      every rule: Rule {
+        if before.undoes(role, rule) { @undoes(role, rule) }
+      }
+    }
 }
 
 spec fn Tails.has(self, written: [Char], base: [Char], change: Str?) -> Bool {
   @bases.get(written) is some(bases)
     and bases.get(base) is some(changes)
-    and if change is some(name) { changes.has(name) } else { true }
+    and goes_with(changes, change)
+}
+
+// Any tail can also be written with no stem change.
+spec fn goes_with(changes: Set<Text>, change: Str?) -> Bool {
+  name = change else return true
+  changes.has(name)
+}
+
+spec fn Tails.has_ending(self, rule: Rule, variant: Variant) -> Bool {
+  @has(spelling.folded(variant.added), rule.removed, variant.change?.name)
 }
 
 spec fn Tails.has_all(self, other: Tails) -> Bool {

@@ -1,8 +1,9 @@
 // A compiled rule file.
 
 import ./grammar { Role }
-import ./reversals { Reversals }
+import ./reversals { Reversals, turns_into }
 import ./rules { Kind, Rule, RuleSet, StemChange, Variant }
+import ./spelling
 
 const no_rules = RuleSet.new()
 
@@ -70,3 +71,21 @@ pub fn Rulebook.add(edit self, role: Role, rule: Rule) {
 }
 
 pub fn Rulebook.rules_for(self, role: Role) -> read RuleSet { @sets.get(role) else no_rules }
+
+// Returns the words that `form` might have come from. A lookup has to check each of them.
+pub fn Rulebook.guesses(self, role: Role, form: Str) -> List<Text> {
+  // Every word that one of the role's rules turns into the form is there, written as the form is.
+  claim every rule: Rule {
+    every variant in rule.variants {
+      every key: List<Char> {
+        if @rules_for(role).has(rule)
+            and turns_into(rule, variant, key, spelling.folded(form.char_list())) {
+          result.has(spelling.respell(key, form.char_list()))
+        }
+      }
+    }
+  }
+
+  letters = form.char_list()
+  @reversals.undo(role, spelling.key_of(letters)).map(key => spelling.respell(key, letters))
+}

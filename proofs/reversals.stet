@@ -7,35 +7,24 @@ part of reversals
 spec data Reading { start: Int, end: Int, from: List<Char>, removed: List<Char>, change: Text? }
 
 spec fn Reading.fits(self, form: [Char], endings: Tails, pairs: Tails) -> Bool {
+  @has_pair_in(form, pairs) and endings.has(form[@end..], @removed, @change)
+}
+
+spec fn Reading.has_pair_in(self, form: [Char], pairs: Tails) -> Bool {
   0 <= @start <= @end <= form.size
-    and endings.has(form[@end..], @removed, @change)
     and (@change is none or pairs.has(form[..@end][@start..], @from, @change))
+}
+
+spec fn Reading.ends_in(self, ending: Replacement) -> Bool {
+  @end == ending.start and @removed == ending.base and goes_with(ending.changes, @change)
 }
 
 spec fn Reading.base(self, form: [Char]) -> [Char] {
   if @change is none { form[..@end] + @removed } else { form[..@start] + @from + @removed }
 }
 
-proof fn has_reading(index: Reversals, role: Role, form: [Char], word: [Char]) {
-  claim every rule: Rule {
-    every variant: Variant {
-      if index.undoes_variant(role, rule, variant) and turns_into(rule, variant, word, form) {
-        can_be_read(index, role, form, word)
-      }
-    }
-  } by {
-    variant_has_reading(index, role, rule, variant, word, form)
-  }
-}
-
-spec fn can_be_read(index: Reversals, role: Role, form: [Char], word: [Char]) -> Bool {
-  index.endings.get(role) is some(endings) and any reading: Reading {
-    reading.fits(form, endings, index.pairs) and word == reading.base(form)
-  }
-}
-
 // A word and its form differ only in tails that the tables have.
-proof fn variant_has_reading(
+proof fn has_reading(
   index: Reversals,
   role: Role,
   rule: Rule,
@@ -45,7 +34,9 @@ proof fn variant_has_reading(
 ) {
   require index.undoes_variant(role, rule, variant) and turns_into(rule, variant, word, form)
 
-  claim can_be_read(index, role, form, word)
+  claim any reading: Reading {
+    reading.fits(form, index.endings[role], index.pairs) and word == reading.base(form)
+  }
 
   stem_size = word.size - rule.removed.size
   if variant.change is some(change) and rule.pair_for(variant, word) is some(pair) {
