@@ -13,8 +13,6 @@ proof fn words_review_alike(
         and by_best_rules(rules, word, other) returns second {
       is_same_review(first.verdict, second.verdict)
     }
-  } by {
-    word_reviews_alike(rules, word, one, other)
   }
 }
 
