@@ -106,14 +106,12 @@ fn Tails.add(edit self, written: [Char], base: [Char], change: Str?) {
 
   @longest = max(@longest, written.size)
   edit bases = @bases.get_or_insert(spelling.key_of(written), Map())
-  if bases.is_empty() {
-    // Most forms that an exception spells out have one base, and a new Map has room for several.
-    bases.put(base, Set())
-    bases.shrink_to_fit()
-  }
-
+  is_first = bases.is_empty()
   edit changes = bases.get_or_insert(base, Set())
   if change is some(name) { changes.add(name) }
+
+  // Most forms that an exception spells out have one base, and a new Map has room for several.
+  if is_first { bases.shrink_to_fit() }
 }
 
 // The rest is for claims.

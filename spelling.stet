@@ -3,7 +3,6 @@
 
 import unicode
 
-const alphabet = "абвгґдеєжзиіїйклмнопрстуфхцчшщьюя".char_list()
 const apostrophe: Char = '’'
 
 // Drops the spaces around a name, and joins a й or an ї that was typed as a letter and a mark.
@@ -31,7 +30,9 @@ pub fn key_of(letters: [Char]) -> List<Char> {
 // The same for a proof's lists, which can be longer than the code's.
 pub spec fn folded(letters: [Char]) -> [Char] { letters.map(letter => fold(letter)) }
 
-pub fn is_ukrainian_letter(character: Char) -> Bool { alphabet.has(fold(character)) }
+pub fn is_ukrainian_letter(character: Char) -> Bool {
+  fold(character) is 'а'..='щ' | 'ь' | 'ю' | 'я' | 'ґ' | 'є' | 'і' | 'ї'
+}
 
 // All three apostrophes are in everyday use.
 pub fn is_apostrophe(character: Char) -> Bool { character is '\'' | '’' | '\u{2bc}' }
