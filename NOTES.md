@@ -39,8 +39,8 @@
 
 ### Reviews and reasons
 - A part gets one review, for the first of these that applies: the case's own records, a blank name,
-  a character that doesn't belong, its first word that's in doubt, and its first record that departs.
-  A word that's too short and also has a stray apostrophe is reported as too short.
+  a character that doesn't belong, its first word that's in doubt, and its first record that departs,
+  in the order given. A word that's too short and has a stray apostrophe is reported as too short.
 - A damaged nominative's message is for the first of these that it has: a control or formatting
   character or a line break, U+FFFD, another invisible character, no letter, and a word with both
   Latin and Cyrillic letters. A message about one character names its code point.
@@ -57,9 +57,8 @@
   nominative, for a name in review, or for a part that the person doesn't have.
 - In Go, a part with no text and no recorded form is one that the person doesn't have.
 - A lookup counts a form's code points as it's given, before any search. Its error names the limit.
-- A lookup fails if a hyphenated form's words have more combinations of bases than the caller allows
-  (1,000 by default in Go) for any one number. A word's bases for a number include those that fall
-  back on their usual form. It never returns part of the list. A negative limit is refused.
+- When a lookup counts combinations, a word's bases for a number include those that fall back on their
+  usual form.
 
 ### Rule files
 - Compiling stops at the first mistake. Two rules that disagree aren't a mistake, but a class, a
