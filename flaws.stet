@@ -32,6 +32,12 @@ fn is_control_or_format(character: Char) -> Bool {
 
 // Says what's wrong with a name that no script would write that way.
 pub fn damage(name: [Char]) -> Text? {
+  claim if result is none {
+    every each in name {
+      each != '\u{fffd}' and (each.is_space() or not is_space_or_invisible(each))
+    }
+  }
+
   if name.first_where(each => is_control_or_format(each)) is some(stray) {
     return "{describe(stray)} in {text_of(name)} is a control or formatting character"
   }

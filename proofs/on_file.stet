@@ -48,4 +48,8 @@ proof fn only_namesakes_matter(
   prove every filed in on_file {
     tidy(filed.text) != tidy(name.text) or are_alike(filed.text, name.text)
   }
+
+  prove every filed in namesakes { on_file.has(filed) and are_alike(filed.text, name.text) }
+  prove every filed in on_file { namesakes.has(filed) == are_alike(filed.text, name.text) }
+  prove namesakes.size == 0 or on_file.has(namesakes[0])
 }
